@@ -1,0 +1,62 @@
+// The dam is cut into cells. x runs downstream, y runs up from the bedrock, and z counts the slices
+// from front to back.
+
+pub const cell_centimeters = 200
+
+// No dam is near a thousand cells across, and with a bound, no sum in a claim can overflow.
+pub type Cells = Int where -1000 <= it <= 1000
+
+pub data Cell { x: Cells, y: Cells, z: Cells }
+
+// Two cells touch if they share a face. An edge or a corner isn't enough for water to pass.
+pub fn Cell.touches(self, other: Cell) -> Bool {
+  (@x - other.x).abs() + (@y - other.y).abs() + (@z - other.z).abs() == 1
+}
+
+pub fn Cell.moved(self, x: Int = 0, y: Int = 0, z: Int = 0) -> Cell {
+  Cell { x: @x + x, y: @y + y, z: @z + z }
+}
+
+// A block of cells, given by its corner that's furthest upstream, lowest and nearest the front.
+pub data Block { x: Cells, y: Cells, z: Cells, width: Cells, height: Cells, depth: Cells = 1 }
+
+pub fn Block.has(self, cell: Cell) -> Bool {
+  @x <= cell.x < @x + @width and @y <= cell.y < @y + @height and @z <= cell.z < @z + @depth
+}
+
+// Whether the cell is just outside the block, and shares a face with it.
+pub fn Block.touches(self, cell: Cell) -> Bool {
+  gap(cell.x, @x, @width) + gap(cell.y, @y, @height) + gap(cell.z, @z, @depth) == 1
+}
+
+fn gap(at: Int, start: Int, size: Int) -> Int { max(0, max(start - at, at - (start + size - 1))) }
+
+// The block with a wall of one cell round it, within its own slices.
+pub fn Block.with_walls(self) -> Block {
+  Block { ..self, x: @x - 1, y: @y - 1, width: @width + 2, height: @height + 2 }
+}
+
+pub fn Block.cells(self) -> List<Cell> {
+  var cells = List<Cell>()
+  for z in @z..@z + @depth {
+    for y in @y..@y + @height {
+      for x in @x..@x + @width { cells.push(Cell { x, y, z }) }
+    }
+  }
+
+  cells
+}
+
+pub fn Block.is_clear_of(self, other: Block) -> Bool {
+  claim if result {
+    every cell: Cell { not (@has(cell) and other.has(cell)) }
+  }
+
+  are_apart(@x, @width, other.x, other.width)
+    or are_apart(@y, @height, other.y, other.height)
+    or are_apart(@z, @depth, other.z, other.depth)
+}
+
+fn are_apart(start: Int, size: Int, other_start: Int, other_size: Int) -> Bool {
+  start + size <= other_start or other_start + other_size <= start
+}
