@@ -1,0 +1,115 @@
+// The plan of a dam: its parts, and the conduits between them. The builder only proposes. Nothing
+// gets into a Plan except through `place` and `lay`, which refuse whatever would break its rules.
+import ./catalog { Kind, Medium, can_join, is_origin }
+import ./grid { Block, Cell }
+
+pub data Part { kind: Kind, block: Block }
+
+// `from` and `to` are positions in the plan's parts. `path` runs from one to the other, and
+// `margin` has the other cells that a wide conduit fills, such as the air above a pool.
+pub data Conduit { medium: Medium, from: Int, to: Int, path: List<Cell>, margin: List<Cell> = [] }
+
+// Anything that can be tapped, by its position in the plan.
+pub type Thing = part(Int) | conduit(Int)
+
+pub type Refusal = taken | broken | mismatched | unfed
+
+pub type Plan {
+  pub readonly parts: List<Part> = [],
+  pub readonly conduits: List<Conduit> = [],
+  conduit_cells: Set<Cell> = Set(),
+}
+  // Every conduit runs unbroken from a part that gives what it carries to one that takes it.
+  claim every conduit in @conduits { conduit.suits(@parts) and conduit.is_unbroken(@parts) }
+  // Nothing comes from nowhere. Each supply was laid earlier, so there's no circle of them either.
+  claim every i in 0..@conduits.size {
+    @conduits[i].starts_at_origin(@parts) or (any j in 0..i { @conduits[j].feeds(@conduits[i]) })
+  }
+  // No two things share a cell, whether they're parts, conduits or one of each.
+  claim every i in 0..@parts.size {
+    every j in 0..i { @parts[i].block.is_clear_of(@parts[j].block) }
+  }
+  claim every i in 0..@conduits.size {
+    every j in 0..i {
+      every cell in @conduits[i].cells() { not @conduits[j].cells().has(cell) }
+    }
+  }
+  claim every conduit in @conduits {
+    every cell in conduit.cells() {
+      every part in @parts { not part.block.has(cell) }
+    }
+  }
+  claim every conduit in @conduits {
+    every cell in conduit.cells() { @conduit_cells.has(cell) }
+  }
+
+pub fn Plan.new() -> Plan { Plan {} }
+
+// Returns the new part's position.
+pub fn Plan.place(edit self, part: Part) -> ignorable Int {
+  claim succeeds == (old self).has_room_for(part.block)
+  claim if fails { identical(self, old self) } else { @parts == old @parts + [part] }
+  claim if succeeds { result == old @parts.size and @conduits == old @conduits }
+
+  if not @has_room_for(part.block) { fail Refusal.taken }
+  @parts.push(part)
+  @parts.size - 1
+}
+
+pub fn Plan.lay(edit self, conduit: Conduit) {
+  claim if fails { identical(self, old self) } else { @conduits == old @conduits + [conduit] }
+  claim @parts == old @parts
+
+  cells = conduit.cells()
+  if not conduit.suits(@parts) { fail Refusal.mismatched }
+  if not conduit.is_unbroken(@parts) { fail Refusal.broken }
+  if not @can_supply(conduit.from, conduit.medium) { fail Refusal.unfed }
+  if not cells.all(cell => @is_free(cell)) { fail Refusal.taken }
+
+  for cell in cells { @conduit_cells.add(cell) }
+  @conduits.push(conduit)
+}
+
+pub fn Plan.is_free(self, cell: Cell) -> Bool {
+  not @conduit_cells.has(cell) and not @parts.any(part => part.block.has(cell))
+}
+
+fn Plan.has_room_for(self, block: Block) -> Bool {
+  for cell in @conduit_cells {
+    if block.has(cell) { return false }
+  }
+
+  @parts.all(part => block.is_clear_of(part.block))
+}
+
+// Whether the part has anything to send along this medium yet.
+pub fn Plan.can_supply(self, part: Int, medium: Medium) -> Bool {
+  is_origin(medium.system, @parts[part].kind)
+    or @conduits.any(conduit => conduit.to == part and conduit.medium.becomes(medium))
+}
+
+pub fn Conduit.cells(self) -> List<Cell> { @path + @margin }
+
+pub fn Conduit.feeds(self, next: Conduit) -> Bool {
+  @to == next.from and @medium.becomes(next.medium)
+}
+
+fn Conduit.suits(self, parts: [Part]) -> Bool {
+  0 <= @from < parts.size
+    and 0 <= @to < parts.size
+    and @from != @to
+    and can_join(@medium, parts[@from].kind, parts[@to].kind)
+}
+
+fn Conduit.is_unbroken(self, parts: [Part]) -> Bool {
+  if @path.is_empty() { return false }
+  for i in 1..@path.size {
+    if not @path[i - 1].touches(@path[i]) { return false }
+  }
+
+  parts[@from].block.touches(@path[0]) and parts[@to].block.touches(@path[@path.size - 1])
+}
+
+fn Conduit.starts_at_origin(self, parts: [Part]) -> Bool {
+  is_origin(@medium.system, parts[@from].kind)
+}
