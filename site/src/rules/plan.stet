@@ -88,6 +88,14 @@ pub fn Plan.can_supply(self, part: Int, medium: Medium) -> Bool {
     or @conduits.any(conduit => conduit.to == part and conduit.medium.becomes(medium))
 }
 
+pub fn Plan.parts_where(self, is_wanted: fn(Part) -> Bool) -> List<Int> {
+  List.filled_by(@parts.size, id => id).filter(id => is_wanted(@parts[id]))
+}
+
+pub fn Plan.first_of(self, kind: Kind) -> Int {
+  @parts.find_where(part => part.kind == kind) else panic("the plan has no {kind.name}")
+}
+
 pub fn Conduit.cells(self) -> List<Cell> { @path + @margin }
 
 pub fn Conduit.feeds(self, next: Conduit) -> Bool {

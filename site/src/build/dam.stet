@@ -1,0 +1,44 @@
+// Builds a whole dam from a seed.
+import random { Rng }
+import ../rules/ladder { Salmon }
+import ../rules/plan { Plan }
+import ./fishway { Fishway, add_fishway }
+import ./shape { Shape }
+import ./waterworks { add_waterworks }
+import ./works { Works }
+
+pub const last_seed = 99_999
+
+pub type Seed = Int where 1 <= it <= last_seed, "Try a whole number from 1 to 99999."
+
+pub data Dam { seed: Seed, name: Text, salmon: Salmon, shape: Shape, plan: Plan, fishway: Fishway }
+
+const most_attempts = 100
+
+const first_words: List<Text> = [
+  "Thunder", "Otter", "Eagle", "Silver", "Grizzly", "Heron", "Cedar", "Granite", "Beaver", "Raven",
+  "Misty", "Moose",
+]
+
+const second_words: List<Text> = [
+  "Gorge", "Falls", "Canyon", "Rapids", "Narrows", "Bend", "Creek", "Rock",
+]
+
+pub fn Dam.new(seed: Seed) -> Dam {
+  for attempt in 0..most_attempts {
+    return attempt_dam(seed, random.stream(seed, attempt)) catch _ { continue }
+  }
+
+  panic("no layout fits dam {seed}")
+}
+
+fn attempt_dam(seed: Seed, take rng: Rng) -> Dam {
+  name = "{pick(edit rng, first_words)} {pick(edit rng, second_words)} Dam"
+  salmon = pick(edit rng, Salmon.all)
+  var works = Works(Shape(edit rng))
+  add_waterworks(edit works, edit rng)
+  fishway = add_fishway(edit works, edit rng, salmon.leap)
+  Dam { seed, name, salmon, shape: works.shape, plan: works.plan, fishway }
+}
+
+fn pick<T: Copy>(edit rng: Rng, choices: [T]) -> T { choices[rng.below(choices.size)] }

@@ -1,0 +1,81 @@
+// The building site: a plan that's being drawn up, and a quick map of the concrete that's left.
+import ../rules/catalog { Kind }
+import ../rules/grid { Block, Cell }
+import ../rules/plan { Conduit, Part, Plan }
+import ./shape { Shape }
+
+// The builder has painted itself into a corner, and has to start again.
+pub data NoRoom {}
+
+pub type Works { pub readonly shape: Shape, pub readonly plan: Plan, solid: List<Bool> }
+
+pub fn Works.new(shape: Shape) -> Works {
+  whole = Block {
+    x: 0,
+    y: 0,
+    z: 0,
+    width: shape.toe,
+    height: shape.crest,
+    depth: shape.slices.size,
+  }
+
+  Works { shape, plan: Plan(), solid: whole.cells().map(cell => shape.is_concrete(cell)) }
+}
+
+pub fn Works.place(edit self, kind: Kind, block: Block) -> ignorable Int {
+  part = @plan.place(Part { kind, block })
+  @hollow_out(block.cells())
+  part
+}
+
+pub fn Works.lay(edit self, conduit: Conduit) {
+  @plan.lay(conduit)
+  @hollow_out(conduit.cells())
+}
+
+fn Works.hollow_out(edit self, cells: [Cell]) {
+  for cell in cells {
+    if @shape.is_concrete(cell) { @solid[@index_of(cell)] = false }
+  }
+}
+
+pub fn Works.is_solid(self, cell: Cell) -> Bool {
+  @shape.is_concrete(cell) and @solid[@index_of(cell)]
+}
+
+pub fn Works.cell_count(self) -> Int { @solid.size }
+
+// Gives each cell of the concrete its own number below `cell_count`.
+pub fn Works.index_of(self, cell: Cell) -> Int {
+  (cell.z * @shape.crest + cell.y) * @shape.toe + cell.x
+}
+
+// Returns a path through these corners. Where it has to move both along and up or down, it takes
+// turns, which makes a slope.
+pub fn path_through(corners: [Cell]) -> List<Cell> {
+  var path: List<Cell> = [corners[0]], at = corners[0]
+  for corner in corners {
+    while at != corner {
+      if at.x != corner.x {
+        at.x += toward(at.x, corner.x)
+        path.push(at)
+      }
+
+      if at.y != corner.y {
+        at.y += toward(at.y, corner.y)
+        path.push(at)
+      }
+
+      if at.z != corner.z {
+        at.z += toward(at.z, corner.z)
+        path.push(at)
+      }
+    }
+  }
+
+  path
+}
+
+fn toward(from: Int, to: Int) -> Int {
+  if to > from { 1 } else { -1 }
+}
