@@ -3,6 +3,8 @@ import random { Rng }
 import ../rules/ladder { Salmon }
 import ../rules/plan { Plan }
 import ./fishway { Fishway, add_fishway }
+import ./rooms { add_rooms }
+import ./services { add_services }
 import ./shape { Shape }
 import ./waterworks { add_waterworks }
 import ./works { Works }
@@ -24,6 +26,7 @@ const second_words: List<Text> = [
   "Gorge", "Falls", "Canyon", "Rapids", "Narrows", "Bend", "Creek", "Rock",
 ]
 
+// A layout that runs out of room, or that the plan refuses, is thrown away for the seed's next one.
 pub fn Dam.new(seed: Seed) -> Dam {
   for attempt in 0..most_attempts {
     return attempt_dam(seed, random.stream(seed, attempt)) catch _ { continue }
@@ -38,6 +41,8 @@ fn attempt_dam(seed: Seed, take rng: Rng) -> Dam {
   var works = Works(Shape(edit rng))
   add_waterworks(edit works, edit rng)
   fishway = add_fishway(edit works, edit rng, salmon.leap)
+  add_rooms(edit works, edit rng)
+  add_services(edit works)
   Dam { seed, name, salmon, shape: works.shape, plan: works.plan, fishway }
 }
 

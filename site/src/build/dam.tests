@@ -1,3 +1,5 @@
+import ../rules/caption { name_of }
+import ../rules/catalog { Kind }
 import ./shape { face }
 
 test "a seed always gives the same dam, and the next seed gives another" {
@@ -10,6 +12,8 @@ test "a dam keeps the rules, when they're counted cell by cell" {
   check_no_cell_is_shared(dam.plan)
   check_ends_meet(dam.plan)
   check_ladder(dam)
+  check_everything_is_served(dam.plan)
+  check_conduits_are_buried(dam)
 }
 
 fn check_no_cell_is_shared(plan: Plan) {
@@ -38,4 +42,23 @@ fn check_ladder(dam: Dam) {
   }
 
   expect x == face and 0 < dam.shape.lake_level - level <= dam.salmon.leap
+}
+
+fn check_everything_is_served(plan: Plan) {
+  for id, part in plan.parts {
+    arriving = plan.conduits.filter(conduit => conduit.to == id).map(conduit => conduit.medium)
+    expect arriving.has(:wire) == part.kind.needs_power
+    expect arriving.has(:passage) == (part.kind.access != :sealed)
+    expect plan.conduits.any(conduit => conduit.from == id or conduit.to == id)
+  }
+
+  expect Kind.all.all(kind => plan.parts.any(part => part.kind == kind))
+  expect Set.of(List.filled_by(plan.parts.size, id => name_of(plan, id))).size == plan.parts.size
+}
+
+fn check_conduits_are_buried(dam: Dam) {
+  for conduit in dam.plan.conduits {
+    is_buried = conduit.cells().all(cell => dam.shape.is_concrete(cell))
+    expect is_buried == (conduit.medium is not :spillway | :power_line)
+  }
 }

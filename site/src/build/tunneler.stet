@@ -35,8 +35,12 @@ pub fn dig(works: Works, starts: [Cell], goals: [Cell], prices: Prices) -> List<
 
 const unreached = 1 << 30
 
-fn offer(works: Works, step: Step, edit cheapest: List<Int>, edit frontier: Heap<Step>) {
+// A tunnel that ran along a part's wall would leave no way in for the next one.
+const wall_toll = 9
+
+fn offer(works: Works, take step: Step, edit cheapest: List<Int>, edit frontier: Heap<Step>) {
   if not works.is_solid(step.cell) { return }
+  if works.is_wall(step.cell) { step.cost += wall_toll }
   index = works.index_of(step.cell)
   if step.cost >= cheapest[index] { return }
   cheapest[index] = step.cost

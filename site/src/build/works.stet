@@ -7,7 +7,10 @@ import ./shape { Shape }
 // The builder has painted itself into a corner, and has to start again.
 pub data NoRoom {}
 
-pub type Works { pub readonly shape: Shape, pub readonly plan: Plan, solid: List<Bool> }
+// A `wall` is concrete that's right beside a part.
+type Ground = hollow | wall | mass
+
+pub type Works { pub readonly shape: Shape, pub readonly plan: Plan, ground: List<Ground> }
 
 pub fn Works.new(shape: Shape) -> Works {
   whole = Block {
@@ -19,31 +22,38 @@ pub fn Works.new(shape: Shape) -> Works {
     depth: shape.slices.size,
   }
 
-  Works { shape, plan: Plan(), solid: whole.cells().map(cell => shape.is_concrete(cell)) }
+  ground =
+    whole.cells().map(cell => if shape.is_concrete(cell) { Ground.mass } else { Ground.hollow })
+  Works { shape, plan: Plan(), ground }
 }
 
 pub fn Works.place(edit self, kind: Kind, block: Block) -> ignorable Int {
   part = @plan.place(Part { kind, block })
-  @hollow_out(block.cells())
+  @mark(block.with_walls().cells(), :wall)
+  @mark(block.cells(), :hollow)
   part
 }
 
 pub fn Works.lay(edit self, conduit: Conduit) {
   @plan.lay(conduit)
-  @hollow_out(conduit.cells())
+  @mark(conduit.cells(), :hollow)
 }
 
-fn Works.hollow_out(edit self, cells: [Cell]) {
+fn Works.mark(edit self, cells: [Cell], ground: Ground) {
   for cell in cells {
-    if @shape.is_concrete(cell) { @solid[@index_of(cell)] = false }
+    if @is_solid(cell) { @ground[@index_of(cell)] = ground }
   }
 }
 
 pub fn Works.is_solid(self, cell: Cell) -> Bool {
-  @shape.is_concrete(cell) and @solid[@index_of(cell)]
+  @shape.is_concrete(cell) and @ground[@index_of(cell)] != :hollow
 }
 
-pub fn Works.cell_count(self) -> Int { @solid.size }
+pub fn Works.is_wall(self, cell: Cell) -> Bool {
+  @shape.is_concrete(cell) and @ground[@index_of(cell)] == :wall
+}
+
+pub fn Works.cell_count(self) -> Int { @ground.size }
 
 // Gives each cell of the concrete its own number below `cell_count`.
 pub fn Works.index_of(self, cell: Cell) -> Int {
