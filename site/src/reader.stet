@@ -1,0 +1,29 @@
+// What the reader is looking at.
+import router
+import ./build/dam { Dam, Seed, last_seed }
+
+const first_seed: Seed = 1
+
+pub var dam = Dam(seed_in_address())
+
+// The address holds the seed, so a dam can be shared, and Back returns to the last one.
+fn seed_in_address() -> Seed {
+  number = router.query("dam")?.to_int() else return first_seed
+  Seed.of(number) else first_seed
+}
+
+task follow_address {
+  restart on router.url
+
+  if seed_in_address() == @dam.seed { return }
+  @dam = Dam(seed_in_address())
+}
+
+pub fn visit(seed: Seed) {
+  if seed != @dam.seed { router.push("/?dam={seed}") }
+}
+
+// Goes to any dam but this one.
+pub fn visit_another() {
+  visit((@dam.seed + Random.below(last_seed - 1)) % last_seed + 1)
+}
