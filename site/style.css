@@ -42,3 +42,37 @@ h1 { margin: 0 auto 0 0; font-size: 1.9rem; font-weight: 700; }
 .concrete { fill: url(#concrete); stroke-width: 2; }
 .rock { fill: url(#rock); stroke-width: 1.5; }
 .depths { fill: url(#deep); stroke: #2c6b96; }
+.reach { fill: none; stroke: transparent; stroke-width: 18; }
+
+/* Things that move */
+
+@media (prefers-reduced-motion: no-preference) {
+  .flecks { animation: flow 0.9s linear infinite; }
+  .strolling { animation: stroll 9s linear infinite; }
+  .leaping { animation: leap 3.2s linear infinite; }
+}
+
+.flecks { stroke-dasharray: 7 11; stroke-linecap: round; }
+.leaping { transform: translate(0, 5px); }
+
+@keyframes flow { to { stroke-dashoffset: -18; } }
+
+@keyframes stroll {
+  0% { transform: translateX(-18px) scaleX(1); }
+  48% { transform: translateX(18px) scaleX(1); }
+  50% { transform: translateX(18px) scaleX(-1); }
+  98% { transform: translateX(-18px) scaleX(-1); }
+  100% { transform: translateX(-18px) scaleX(1); }
+}
+
+@keyframes leap {
+  0% { transform: translate(-6px, 5px) rotate(0deg); opacity: 0; }
+  10% { opacity: 1; }
+  45% { transform: translate(2px, 5px) rotate(-10deg); }
+  52% { transform: translate(11px, -12px) rotate(-50deg); }
+  59% { transform: translate(21px, -20px) rotate(0deg); }
+  66% { transform: translate(31px, -11px) rotate(35deg); }
+  72% { transform: translate(36px, -5px) rotate(0deg); }
+  90% { opacity: 1; }
+  100% { transform: translate(44px, -5px) rotate(0deg); opacity: 0; }
+}

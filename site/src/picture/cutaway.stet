@@ -1,6 +1,10 @@
 // The whole picture, painted from back to front.
 import ../build/dam { Dam }
 import ../reader
+import ../rules/grid { Cell }
+import ./conduits { ConduitRun }
+import ./course { runs_of }
+import ./parts { PartPicture }
 import ./projection { move_to, setback, whole_picture }
 import ./scenery { Scenery }
 import ./slab { Bedrock, Concrete, Lake, Paints, River }
@@ -16,7 +20,7 @@ pub view Cutaway() {
     aria-label="A cutaway of {reader.dam.name}"
   >
     <Paints/>
-    <g class="inked">
+    <g class="inked" color={reader.dam.salmon.color}>
       <Scenery seed={reader.dam.seed} depth={depth}/>
       for z in reverse 0..depth { <Slice dam={reader.dam} z={z}/> }
     </g>
@@ -30,6 +34,28 @@ view Slice(dam: Dam, z: Int) {
       <Concrete shape={dam.shape}/>
       <River shape={dam.shape}/>
       <Bedrock/>
+      <Contents dam={dam} z={z} is_open={z == 0}/>
     </g>
   </g>
+}
+
+// A slice that's covered draws only what stands out in the open air.
+view Contents(dam: Dam, z: Int, is_open: Bool) {
+  for id, part in dam.plan.parts key id {
+    block = part.block
+    if block.z != z or part.kind.is_open_water() { continue }
+    if is_open or not dam.shape.is_concrete(Cell { x: block.x, y: block.y, z }) {
+      <g data-part={id}><PartPicture part={part}/></g>
+    }
+  }
+  for id, conduit in dam.plan.conduits key id {
+    if (is_open or conduit.medium is :spillway | :power_line)
+        and conduit.path.any(cell => cell.z == z) {
+      <g data-conduit={id}>
+        for i, run in runs_of(dam, id).filter(run => run.z == z) key i {
+          <ConduitRun dam={dam} medium={conduit.medium} run={run}/>
+        }
+      </g>
+    }
+  }
 }
