@@ -36,17 +36,49 @@ h1 { margin: 0 auto 0 0; font-size: 1.9rem; font-weight: 700; }
 
 .stage { grid-area: stage; position: relative; background: linear-gradient(#cde8f4, #eef5ee 55%, var(--paper)); }
 
+/* The row of slices */
+
+.peeler {
+  grid-area: slices;
+  display: flex;
+  align-items: center;
+  justify-content: center;
+  gap: 0.75rem;
+  padding: 0.5rem 1rem;
+  border-top: 1px solid var(--rule);
+}
+
+.peeler > button { flex: none; }
+.peeler [role="tablist"] { gap: 0.25rem; min-width: 0; margin: 0; border: 0; box-shadow: none; }
+
+.peeler [role="tab"] {
+  display: grid;
+  flex: none;
+  justify-items: center;
+  gap: 0.15rem;
+  height: auto;
+  padding: 0.35rem 0.4rem;
+  border: 2px solid transparent;
+  border-radius: 0.6rem;
+  font-size: 0.78rem;
+}
+
+.peeler [role="tab"][aria-selected="true"] { border-color: var(--primary); background: white; box-shadow: none; }
+.peeler .thumbnail { width: 5rem; height: 2.9rem; }
+
 /* The picture */
 
 .inked { stroke: var(--ink); stroke-width: 0.8; stroke-linejoin: round; stroke-linecap: round; }
 .concrete { fill: url(#concrete); stroke-width: 2; }
 .rock { fill: url(#rock); stroke-width: 1.5; }
 .depths { fill: url(#deep); stroke: #2c6b96; }
+.slice.peeled { transform: translate(-130px, 90px); opacity: 0; visibility: hidden; pointer-events: none; }
 .reach { fill: none; stroke: transparent; stroke-width: 18; }
 
 /* Things that move */
 
 @media (prefers-reduced-motion: no-preference) {
+  .slice { transition: transform 0.6s, opacity 0.6s, visibility 0.6s; }
   .flecks { animation: flow 0.9s linear infinite; }
   .strolling { animation: stroll 9s linear infinite; }
   .leaping { animation: leap 3.2s linear infinite; }

@@ -1,6 +1,8 @@
 import icons { Icon }
+import widgets/tabs
 import ./build/dam { Seed }
 import ./camera
+import ./peeler { Peeler }
 import ./picture/cutaway { Cutaway }
 import ./reader
 
@@ -10,11 +12,12 @@ view Page() at "/" {
     <header>
       <h1>"Inside the Great Dam"</h1>
       <SeedPicker key={reader.dam.seed}/>
-      <button class="primary" on.click={reader.visit_another()}>
+      <button on.click={reader.visit_another()}>
         <Icon name={icons.dices}/>"New dam"
       </button>
     </header>
-    <div class="stage"><camera.Frame><Cutaway/></camera.Frame></div>
+    <tabs.Panel id="slices" class="stage"><camera.Frame><Cutaway/></camera.Frame></tabs.Panel>
+    <Peeler/>
   </main>
 }
 

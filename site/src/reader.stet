@@ -6,6 +6,14 @@ const first_seed: Seed = 1
 
 pub var dam = Dam(seed_in_address())
 
+// The slice that shows. All those before it have been peeled away.
+pub var front = 0
+
+// The slice that showed last, which stays drawn while it slides away or is covered.
+pub var last_front = 0
+
+pub live depth = @dam.shape.slices.size
+
 // The address holds the seed, so a dam can be shared, and Back returns to the last one.
 fn seed_in_address() -> Seed {
   number = router.query("dam")?.to_int() else return first_seed
@@ -17,6 +25,8 @@ task follow_address {
 
   if seed_in_address() == @dam.seed { return }
   @dam = Dam(seed_in_address())
+  @front = 0
+  @last_front = 0
 }
 
 pub fn visit(seed: Seed) {
@@ -26,4 +36,10 @@ pub fn visit(seed: Seed) {
 // Goes to any dam but this one.
 pub fn visit_another() {
   visit((@dam.seed + Random.below(last_seed - 1)) % last_seed + 1)
+}
+
+pub fn peel_to(slice: Int) {
+  if slice == @front or not (0 <= slice < @depth) { return }
+  @last_front = @front
+  @front = slice
 }

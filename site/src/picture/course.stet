@@ -50,6 +50,11 @@ fn on_wall(near: Waypoint, block: Block) -> Waypoint {
   Waypoint { point: Point(x, y), z: near.z }
 }
 
+pub fn runs_in(dam: Dam, id: Int, z: Int) -> List<Run> {
+  if not dam.plan.conduits[id].path.any(cell => cell.z == z) { return [] }
+  runs_of(dam, id).filter(run => run.z == z)
+}
+
 pub fn runs_of(dam: Dam, id: Int) -> List<Run> {
   var runs = List<Run>()
   for next in course_of(dam, id) {

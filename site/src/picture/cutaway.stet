@@ -3,7 +3,7 @@ import ../build/dam { Dam }
 import ../reader
 import ../rules/grid { Cell }
 import ./conduits { ConduitRun }
-import ./course { runs_of }
+import ./course { runs_in }
 import ./parts { PartPicture }
 import ./projection { move_to, setback, whole_picture }
 import ./scenery { Scenery }
@@ -11,7 +11,6 @@ import ./slab { Bedrock, Concrete, Lake, Paints, River }
 
 pub view Cutaway() {
   area = whole_picture
-  depth = reader.dam.shape.slices.size
 
   <svg
     class="cutaway"
@@ -21,20 +20,20 @@ pub view Cutaway() {
   >
     <Paints/>
     <g class="inked" color={reader.dam.salmon.color}>
-      <Scenery seed={reader.dam.seed} depth={depth}/>
-      for z in reverse 0..depth { <Slice dam={reader.dam} z={z}/> }
+      <Scenery seed={reader.dam.seed} depth={reader.depth}/>
+      for z in reverse 0..reader.depth { <Slice dam={reader.dam} z={z}/> }
     </g>
   </svg>
 }
 
 view Slice(dam: Dam, z: Int) {
-  <g class="slice">
+  <g class="slice" class.front={z == reader.front} class.peeled={z < reader.front}>
     <g transform={move_to(setback(F64(z)))}>
       <Lake shape={dam.shape}/>
       <Concrete shape={dam.shape}/>
       <River shape={dam.shape}/>
       <Bedrock/>
-      <Contents dam={dam} z={z} is_open={z == 0}/>
+      <Contents dam={dam} z={z} is_open={z == reader.front or z == reader.last_front}/>
     </g>
   </g>
 }
@@ -49,13 +48,9 @@ view Contents(dam: Dam, z: Int, is_open: Bool) {
     }
   }
   for id, conduit in dam.plan.conduits key id {
-    if (is_open or conduit.medium is :spillway | :power_line)
-        and conduit.path.any(cell => cell.z == z) {
-      <g data-conduit={id}>
-        for i, run in runs_of(dam, id).filter(run => run.z == z) key i {
-          <ConduitRun dam={dam} medium={conduit.medium} run={run}/>
-        }
-      </g>
+    if not is_open and conduit.medium is not :spillway | :power_line { continue }
+    for i, run in runs_in(dam, id, z) key i {
+      <g data-conduit={id}><ConduitRun dam={dam} medium={conduit.medium} run={run}/></g>
     }
   }
 }

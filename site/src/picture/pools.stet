@@ -45,7 +45,7 @@ fn facing_uphill(pool: Pool) -> Text {
 
 view Water(pool: Pool) {
   <rect
-    class="pool"
+    data-pool={pool.level}
     x={units(pool.x)}
     y={level_y(pool.level)}
     width={units(pool_width)}

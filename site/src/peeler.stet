@@ -1,0 +1,72 @@
+// The row of slices under the picture.
+import icons { Icon }
+import widgets/tabs
+import ./picture/course { runs_in }
+import ./picture/projection { line_through, top_left, units }
+import ./picture/slab { outline }
+import ./reader
+
+pub view Peeler() {
+  slices = List.filled_by(reader.depth, z => z)
+
+  <div class="peeler">
+    <button disabled={reader.front == 0} on.click={reader.peel_to(reader.front - 1)}>
+      <Icon name={icons.undo_2}/>"Put back"
+    </button>
+    <tabs.Tabs
+      id="slices"
+      aria-label="Slices, from front to back"
+      items={slices}
+      selected={reader.front}
+      on.select={reader.peel_to(value)}
+    >
+      view label(z) {
+        role = reader.dam.shape.slices.get(z) else return
+        <Thumbnail z={z}/>
+        "{z + 1}. {role.title}"
+      }
+    </tabs.Tabs>
+    <button
+      class="primary"
+      disabled={reader.front == reader.depth - 1}
+      on.click={reader.peel_to(reader.front + 1)}
+    >
+      <Icon name={icons.layers}/>"Peel"
+    </button>
+  </div>
+}
+
+view Thumbnail(z: Int) {
+  plan = reader.dam.plan
+
+  <svg class="thumbnail" viewBox="140 -550 860 560" aria-hidden="true">
+    <path
+      d="{line_through(outline(reader.dam.shape))}Z"
+      fill="#d9d2c2"
+      stroke="#8f8673"
+      stroke-width="10"
+    />
+    for id, part in plan.parts key id {
+      if part.block.z != z or part.kind.is_open_water() or part.kind == :town { continue }
+      start = top_left(part.block)
+      <rect
+        x={start.x}
+        y={start.y}
+        width={units(part.block.width)}
+        height={units(part.block.height)}
+        fill="#a59c89"
+      />
+    }
+    for id, conduit in plan.conduits key id {
+      if conduit.medium is :wire | :drain | :water_pipe { continue }
+      for i, run in runs_in(reader.dam, id, z) key i {
+        <path
+          d={line_through(run.points)}
+          fill="none"
+          stroke={conduit.medium.system.color}
+          stroke-width="24"
+        />
+      }
+    }
+  </svg>
+}

@@ -1,0 +1,55 @@
+import test_tabs { css, open_tab }
+import ./build/dam { Dam }
+
+with test_tabs
+
+test "peeling shows each slice's own parts and conduits in turn, and stops at the back" {
+  plan = Dam(1).plan
+  tab = open_tab("/?dam=1")
+  expect tab.is_disabled("Put back")
+  for z in 0..6 {
+    if z > 0 { tab.click("Peel") }
+    expect tab.count(css(".front [data-part]"))
+      == plan.parts.count(part => part.block.z == z and part.block.depth == 1)
+    for id, conduit in plan.conduits {
+      is_drawn = tab.count(css(".front [data-conduit='{id}']")) > 0
+      expect is_drawn == conduit.path.any(cell => cell.z == z)
+    }
+  }
+
+  expect tab.is_disabled("Peel")
+}
+
+test "a slice can be chosen and put back, and a new dam starts whole" {
+  tab = open_tab("/?dam=1")
+  chosen = css("[role=tab][aria-selected=true]")
+  tab.click("6. Turbine")
+  tab.click("Put back")
+  expect tab.texts(chosen) == ["5. Ladder bends"]
+  tab.click("New dam")
+  expect tab.texts(chosen) == ["1. Turbine"]
+}
+
+test "as the pools are drawn, no step from the river to the lake is more than a leap" {
+  dam = Dam(each(1, 2, 3))
+  tab = open_tab("/?dam={dam.seed}")
+  var heights = List<F64>()
+  for target in [".front .depths[x='0']", ".front .depths:not([x='0'])"] {
+    heights.push(centimeters(tab.attribute(css(target), "y")))
+  }
+
+  for z in dam.shape.slice_of(:ladder)..=dam.shape.slice_of(:ladder_bends) {
+    tab.click("{z + 1}. {dam.shape.slices[z].title}")
+    pools = dam.fishway.pools.filter(pool => pool.z == z)
+    expect tab.count(css(".front [data-pool]")) == pools.size
+    for pool in pools {
+      heights.push(centimeters(tab.attribute(css(".front [data-pool='{pool.level}']"), "y")))
+    }
+  }
+
+  heights.sort_with((a, b) => a < b)
+  for i in 1..heights.size { expect heights[i] - heights[i - 1] <= F64(dam.salmon.leap) }
+}
+
+// One unit of the picture is ten centimeters, and y runs down.
+fn centimeters(y: Text?) -> F64 { ((y?.to_float() else panic("no height")) * -10.0).round() }
