@@ -80,14 +80,26 @@ h1 { margin: 0 auto 0 0; font-size: 1.9rem; font-weight: 700; }
 @media (prefers-reduced-motion: no-preference) {
   .slice { transition: transform 0.6s, opacity 0.6s, visibility 0.6s; }
   .flecks { animation: flow 0.9s linear infinite; }
+  .whirling { animation: flow 0.45s linear infinite; }
+  .turning { animation: turn 5s linear infinite; }
+  .blinking { animation: blink 1.4s steps(2, jump-none) infinite; }
+  .bobbing { animation: bob 1.8s ease-in-out infinite alternate; }
+  .rolling { animation: roll 7s ease-in-out infinite alternate; }
+  .riding { animation: ride ease-in-out infinite alternate; }
   .strolling { animation: stroll 9s linear infinite; }
   .leaping { animation: leap 3.2s linear infinite; }
 }
 
 .flecks { stroke-dasharray: 7 11; stroke-linecap: round; }
+.whirling { stroke-dasharray: 3 6; stroke-linecap: butt; }
 .leaping { transform: translate(0, 5px); }
 
 @keyframes flow { to { stroke-dashoffset: -18; } }
+@keyframes turn { to { transform: rotate(360deg); } }
+@keyframes blink { to { opacity: 0.2; } }
+@keyframes bob { to { transform: translate(3px, 1.5px); } }
+@keyframes roll { to { transform: translateX(26px); } }
+@keyframes ride { 0%, 10% { transform: none; } 90%, 100% { transform: translateY(var(--drop)); } }
 
 @keyframes stroll {
   0% { transform: translateX(-18px) scaleX(1); }
