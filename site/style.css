@@ -73,6 +73,7 @@ h1 { margin: 0 auto 0 0; font-size: 1.9rem; font-weight: 700; }
 .rock { fill: url(#rock); stroke-width: 1.5; }
 .depths { fill: url(#deep); stroke: #2c6b96; }
 .slice.peeled { transform: translate(-130px, 90px); opacity: 0; visibility: hidden; pointer-events: none; }
+.nameplate { font: italic 700 9px var(--font-heading); text-anchor: middle; fill: var(--ink); stroke: none; }
 .reach { fill: none; stroke: transparent; stroke-width: 18; }
 
 /* Things that move */

@@ -44,7 +44,7 @@ view Contents(dam: Dam, z: Int, is_open: Bool) {
     block = part.block
     if block.z != z or part.kind.is_open_water() { continue }
     if is_open or not dam.shape.is_concrete(Cell { x: block.x, y: block.y, z }) {
-      <g data-part={id}><PartPicture part={part}/></g>
+      <g data-part={id}><PartPicture plan={dam.plan} id={id}/></g>
     }
   }
   for id, conduit in dam.plan.conduits key id {

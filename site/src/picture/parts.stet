@@ -1,11 +1,15 @@
 // Each kind of part, drawn in its own block.
-import ../rules/plan { Part }
+import ../rules/caption { name_of }
+import ../rules/plan { Plan }
 import ./machines
 import ./outdoors
+import ./plant_rooms
 import ./projection { move_to, top_left, units }
-import ./props { Chamber }
+import ./staff_rooms
 
-pub view PartPicture(part: Part) {
+pub view PartPicture(plan: Plan, id: Int) {
+  part = plan.parts[id]
+
   <g transform={move_to(top_left(part.block))}>
     match part.kind {
       :intake => <machines.Intake/>
@@ -19,7 +23,27 @@ pub view PartPicture(part: Part) {
       :transformer => <outdoors.Transformer/>
       :pylon => <outdoors.Pylon/>
       :town => <outdoors.Town/>
-      else => <Chamber wall="#fff3d1"/>
+      :control_room => <staff_rooms.ControlRoom/>
+      :workshop => <staff_rooms.Workshop/>
+      :canteen => <staff_rooms.Canteen/>
+      :washroom => <staff_rooms.Washroom/>
+      :bunk_room => <staff_rooms.BunkRoom/>
+      :museum => <staff_rooms.Museum/>
+      :laboratory => <staff_rooms.Laboratory/>
+      :storeroom => <staff_rooms.Storeroom/>
+      :filter => <plant_rooms.Filter/>
+      :sewage_tank => <plant_rooms.SewageWorks/>
+      :seep_gallery => <plant_rooms.DripGallery/>
+      :pump_room => <plant_rooms.PumpRoom/>
+      :switch_room => <plant_rooms.SwitchRoom/>
+      :plumb_room => <plant_rooms.PlumbRoom/>
+      :counting_window => <plant_rooms.CountingWindow/>
+      :hatchery => <plant_rooms.Hatchery/>
+      // Every slice draws its own share of these.
+      :lake | :river => {}
+    }
+    if part.kind.access != :sealed and part.kind != :elevator {
+      <text class="nameplate" x={units(part.block.width) / 2.0} y="10.5">{name_of(plan, id)}</text>
     }
   </g>
 }

@@ -55,7 +55,7 @@ view Water(pool: Pool) {
   />
   <g transform={facing_uphill(pool)}>
     <path d="M-20 11V2h3v9" fill="#b5ac99"/>
-    <path class="flecks" d="M23-10Q15-10 14 1" fill="none" stroke="#a5ddf5" stroke-width="3"/>
+    <path class="flecks" d="M19-9Q15-8 14 1" fill="none" stroke="#a5ddf5" stroke-width="3"/>
     <path d="M10 0h8" stroke="white" stroke-width="2.5"/>
   </g>
 }
