@@ -66,7 +66,50 @@ h1 { margin: 0 auto 0 0; font-size: 1.9rem; font-weight: 700; }
 .peeler [role="tab"][aria-selected="true"] { border-color: var(--primary); background: white; box-shadow: none; }
 .peeler .thumbnail { width: 5rem; height: 2.9rem; }
 
+/* The panel */
+
+.panel {
+  grid-area: panel;
+  display: flex;
+  flex-direction: column;
+  gap: 0.9rem;
+  min-height: 0;
+  padding: 1rem 1.25rem;
+  border-left: 1px solid var(--rule);
+}
+
+.panel h2 { margin: 0; font-size: 1.6rem; font-weight: 700; }
+.panel h3 { margin: 0 0 0.4rem; font: 700 0.75rem var(--font-sans); letter-spacing: 0.08em; text-transform: uppercase; color: #7a6a55; }
+.panel select { flex: none; width: 100%; }
+
+.caption { flex: 1; min-height: 0; margin: 0 -0.3rem; padding: 0 0.3rem; overflow-y: auto; outline: none; }
+.caption header { display: flex; align-items: center; justify-content: space-between; }
+.caption section { margin-bottom: 1rem; }
+.facts { margin: 0.4rem 0 1rem; font: 1.15rem/1.4 var(--font-heading); }
+
+.hints { display: grid; gap: 0.6rem; margin: 0; padding: 0; }
+.hints li { display: flex; align-items: center; gap: 0.6rem; margin: 0; }
+.hints svg { color: var(--primary); }
+
+.mention {
+  display: flex;
+  align-items: center;
+  gap: 0.5rem;
+  width: 100%;
+  margin-bottom: 0.3rem;
+  padding: 0.4rem 0.6rem;
+  border: 1px solid var(--rule);
+  border-radius: 0.5rem;
+  background: white;
+}
+
+.mention:hover { border-color: var(--system); }
+.mention small { margin-left: auto; }
+
 /* The picture */
+
+.cutaway { user-select: none; }
+.tappable { cursor: pointer; }
 
 .inked { stroke: var(--ink); stroke-width: 0.8; stroke-linejoin: round; stroke-linecap: round; }
 .concrete { fill: url(#concrete); stroke-width: 2; }

@@ -2,6 +2,7 @@ import icons { Icon }
 import widgets/tabs
 import ./build/dam { Seed }
 import ./camera
+import ./panel { Panel }
 import ./peeler { Peeler }
 import ./picture/cutaway { Cutaway }
 import ./reader
@@ -18,6 +19,7 @@ view Page() at "/" {
     </header>
     <tabs.Panel id="slices" class="stage"><camera.Frame><Cutaway/></camera.Frame></tabs.Panel>
     <Peeler/>
+    <Panel/>
   </main>
 }
 

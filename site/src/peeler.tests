@@ -10,7 +10,7 @@ test "peeling shows each slice's own parts and conduits in turn, and stops at th
   for z in 0..6 {
     if z > 0 { tab.click("Peel") }
     expect tab.count(css(".front [data-part]"))
-      == plan.parts.count(part => part.block.z == z and part.block.depth == 1)
+      == plan.parts.count(part => part.block.z == z or part.kind is :lake | :river)
     for id, conduit in plan.conduits {
       is_drawn = tab.count(css(".front [data-conduit='{id}']")) > 0
       expect is_drawn == conduit.path.any(cell => cell.z == z)

@@ -1,6 +1,7 @@
 // What the reader is looking at.
 import router
 import ./build/dam { Dam, Seed, last_seed }
+import ./rules/plan { Thing }
 
 const first_seed: Seed = 1
 
@@ -11,6 +12,8 @@ pub var front = 0
 
 // The slice that showed last, which stays drawn while it slides away or is covered.
 pub var last_front = 0
+
+pub var picked: Thing? = none
 
 pub live depth = @dam.shape.slices.size
 
@@ -27,6 +30,7 @@ task follow_address {
   @dam = Dam(seed_in_address())
   @front = 0
   @last_front = 0
+  @picked = none
 }
 
 pub fn visit(seed: Seed) {
@@ -42,4 +46,14 @@ pub fn peel_to(slice: Int) {
   if slice == @front or not (0 <= slice < @depth) { return }
   @last_front = @front
   @front = slice
+}
+
+pub fn pick(thing: Thing) { @picked = thing }
+pub fn put_down() { @picked = none }
+
+// Picks a part that may be out of sight, and uncovers it.
+pub fn go_to(id: Int) {
+  pick(:part(id))
+  part = @dam.plan.parts[id]
+  if not part.kind.is_open_water() { peel_to(part.block.z) }
 }

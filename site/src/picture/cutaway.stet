@@ -8,6 +8,7 @@ import ./parts { PartPicture }
 import ./projection { move_to, setback, whole_picture }
 import ./scenery { Scenery }
 import ./slab { Bedrock, Concrete, Lake, Paints, River }
+import ./tappable { Tappable }
 
 pub view Cutaway() {
   area = whole_picture
@@ -17,6 +18,7 @@ pub view Cutaway() {
     viewBox="{area.x} {area.y} {area.width} {area.height}"
     role="img"
     aria-label="A cutaway of {reader.dam.name}"
+    on.click={reader.put_down()}
   >
     <Paints/>
     <g class="inked" color={reader.dam.salmon.color}>
@@ -29,9 +31,9 @@ pub view Cutaway() {
 view Slice(dam: Dam, z: Int) {
   <g class="slice" class.front={z == reader.front} class.peeled={z < reader.front}>
     <g transform={move_to(setback(F64(z)))}>
-      <Lake shape={dam.shape}/>
+      <Tappable thing={:part(dam.plan.first_of(:lake))}><Lake shape={dam.shape}/></Tappable>
       <Concrete shape={dam.shape}/>
-      <River shape={dam.shape}/>
+      <Tappable thing={:part(dam.plan.first_of(:river))}><River shape={dam.shape}/></Tappable>
       <Bedrock/>
       <Contents dam={dam} z={z} is_open={z == reader.front or z == reader.last_front}/>
     </g>
@@ -44,13 +46,15 @@ view Contents(dam: Dam, z: Int, is_open: Bool) {
     block = part.block
     if block.z != z or part.kind.is_open_water() { continue }
     if is_open or not dam.shape.is_concrete(Cell { x: block.x, y: block.y, z }) {
-      <g data-part={id}><PartPicture plan={dam.plan} id={id}/></g>
+      <Tappable thing={:part(id)}><PartPicture plan={dam.plan} id={id}/></Tappable>
     }
   }
   for id, conduit in dam.plan.conduits key id {
     if not is_open and conduit.medium is not :spillway | :power_line { continue }
     for i, run in runs_in(dam, id, z) key i {
-      <g data-conduit={id}><ConduitRun dam={dam} medium={conduit.medium} run={run}/></g>
+      <Tappable thing={:conduit(id)}>
+        <ConduitRun dam={dam} medium={conduit.medium} run={run}/>
+      </Tappable>
     }
   }
 }

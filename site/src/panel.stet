@@ -1,0 +1,83 @@
+// The words beside the picture.
+import icons { Icon }
+import ./reader
+import ./rules/caption { Mention, caption_of, name_of }
+import ./rules/grid { cell_centimeters }
+import ./rules/plan { Thing }
+import ./words { explain, ladder_facts }
+
+pub view Panel() {
+  <aside class="panel">
+    <div class="caption" aria-live="polite" tabindex="-1">
+      if reader.picked is some(thing) { <ThingCaption thing={thing}/> } else { <Welcome/> }
+    </div>
+    <Index/>
+  </aside>
+}
+
+view Welcome() {
+  dam = reader.dam
+  turbines = dam.plan.parts.count(part => part.kind == :turbine)
+
+  <h2>{dam.name}</h2>
+  <p class="facts">
+    "It stands {dam.shape.crest * cell_centimeters / 100} meters tall, and hides {turbines} turbines and a fish ladder. "
+    {ladder_facts(dam)}
+  </p>
+  <ul class="hints">
+    <li><Icon name={icons.pointer}/><span><b>"Tap"</b>" anything to light up its route."</span></li>
+    <li><Icon name={icons.layers}/><span><b>"Peel"</b>" a slice to see what's behind."</span></li>
+    <li><Icon name={icons.zoom_in}/><span><b>"Pinch or scroll"</b>" to zoom, then drag."</span></li>
+  </ul>
+}
+
+view ThingCaption(thing: Thing) {
+  caption = caption_of(reader.dam.plan, thing)
+
+  <header>
+    <h2>{caption.title}</h2>
+    <button class="ghost icon" aria-label="Close" on.click={reader.put_down()}>
+      <Icon name={icons.x}/>
+    </button>
+  </header>
+  <p class="facts">{explain(reader.dam, thing)}</p>
+  <section class="fed-by">
+    <h3>"What feeds it"</h3>
+    <Mentions mentions={caption.fed_by} if_none="Nothing. Its route starts here."/>
+  </section>
+  <section class="feeds">
+    <h3>"What it feeds"</h3>
+    <Mentions mentions={caption.feeds} if_none="Nothing. Its route ends here."/>
+  </section>
+}
+
+view Mentions(mentions: [Mention], if_none: Str) {
+  if mentions.is_empty() { <p class="muted">{if_none}</p> }
+  for i, mention in mentions key i {
+    <button
+      class="plain mention"
+      style.--system={mention.medium.system.color}
+      on.click={reader.go_to(mention.part)}
+    >
+      <b>{name_of(reader.dam.plan, mention.part)}</b>
+      " "
+      <small>"by {mention.medium.title.lower_ascii()}"</small>
+    </button>
+  }
+}
+
+// Like a book's index, this reaches every part without a pointer.
+view Index() {
+  plan = reader.dam.plan
+  parts = plan.parts_where(_ => true).sorted_by(id => name_of(plan, id))
+  chosen = if reader.picked is some(:part(id)) { "{id}" } else { "" }
+
+  <select
+    aria-label="Look up a part"
+    value={chosen}
+    on.change={if value.to_int() is some(id) { reader.go_to(id) } else { reader.put_down() }}
+  >
+    <option value="">"Look up a part…"</option>
+    for id in parts { <option value="{id}">{name_of(plan, id)}</option> }
+  </select>
+}

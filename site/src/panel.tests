@@ -1,0 +1,57 @@
+import test_tabs { css, open_tab }
+import ./build/dam { Dam }
+
+with test_tabs
+
+test "the first screen gives the dam's own figures" {
+  tab = open_tab("/?dam=1")
+  expect tab.texts(css(".facts")) == [
+    "It stands 48 meters tall, and hides 2 turbines and a fish ladder. There are 30 pools to climb, "
+      + "and the tallest step is 118 cm. The coho salmon here can leap 120 cm.",
+  ]
+}
+
+test "tapping a turbine captions it, and a name in the caption leads on to that part" {
+  tab = open_tab("/?dam=1")
+  tab.click(css(".front [data-part='{Dam(1).plan.first_of(:turbine)}']"))
+  expect tab.texts(css("h2")) == ["Turbine 1"]
+  expect tab.texts(css(".fed-by b")) == ["Intake gate 1"]
+  expect tab.texts(css(".feeds b")) == ["River", "Turbine hall 1"]
+  expect tab.texts(css(".mention small")) == ["by penstock", "by tailrace", "by drive shaft"]
+  tab.click(css(".fed-by .mention"))
+  expect tab.texts(css(".fed-by b")) == ["Lake", "Fuse box 1"]
+  tab.click("Close")
+  expect tab.texts(css("h2")) == ["Heron Rapids Dam"]
+}
+
+test "tapping a pipe names its two ends" {
+  tab = open_tab("/?dam=1")
+  tab.click(css(".front [data-conduit='0']"))
+  expect tab.texts(css("h2, .mention b")) == ["Inlet", "Lake", "Intake gate 1"]
+}
+
+test "every part can be looked up, is uncovered, and has just its neighbors in its caption" {
+  set_time_limit(120s)
+  plan = Dam(2).plan
+  tab = open_tab("/?dam=2")
+  for id in 0..plan.parts.size {
+    var fed_by = List<Text>(), feeds = List<Text>()
+    for conduit in plan.conduits {
+      if conduit.to == id { fed_by.push(name_of(plan, conduit.from)) }
+      if conduit.from == id { feeds.push(name_of(plan, conduit.to)) }
+    }
+
+    tab.type("Look up a part", name_of(plan, id))
+    expect tab.count(css(".front [data-part='{id}']")) == 1
+    expect tab.texts(css(".fed-by b")) == fed_by and tab.texts(css(".feeds b")) == feeds
+  }
+}
+
+test "a new dam drops the old one's caption" {
+  tab = open_tab("/?dam=1")
+  tab.type("Look up a part", "Town")
+  expect tab.is_visible("Nothing. Its route ends here.")
+  tab.type("Dam no.", "2")
+  tab.click("Build")
+  expect tab.texts(css("h2")) == [Dam(2).name]
+}

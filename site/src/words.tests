@@ -1,0 +1,15 @@
+import ./rules/caption { caption_of }
+
+test "no explanation names a part that isn't joined to the thing that it explains" {
+  dam = Dam(each(1, 2, 3))
+  plan = dam.plan
+  parts = List.filled_by(plan.parts.size, id => Thing.part(id))
+  for thing in parts + List.filled_by(plan.conduits.size, id => Thing.conduit(id)) {
+    caption = caption_of(plan, thing)
+    joined = (caption.fed_by + caption.feeds).map(mention => plan.parts[mention.part].kind)
+    text = explain(dam, thing).lower_ascii()
+    for kind in Kind.all {
+      if text.contains(kind.title.lower_ascii()) { expect joined.has(kind) }
+    }
+  }
+}
