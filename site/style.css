@@ -78,7 +78,7 @@ h1 { margin: 0 auto 0 0; font-size: 1.9rem; font-weight: 700; }
   border-left: 1px solid var(--rule);
 }
 
-.panel h2 { margin: 0; font-size: 1.6rem; font-weight: 700; }
+.panel h2 { margin: 0; font: 700 1.7rem/1.2 var(--font-heading); }
 .panel h3 { margin: 0 0 0.4rem; font: 700 0.75rem var(--font-sans); letter-spacing: 0.08em; text-transform: uppercase; color: #7a6a55; }
 .panel select { flex: none; width: 100%; }
 
@@ -104,11 +104,21 @@ h1 { margin: 0 auto 0 0; font-size: 1.9rem; font-weight: 700; }
 }
 
 .mention:hover { border-color: var(--system); }
+.mention .key {
+  flex: none;
+  width: 1.5rem;
+  border-radius: 50%;
+  background: color-mix(in srgb, var(--system) 80%, black);
+  color: white;
+  font: 700 0.8rem/1.5rem var(--font-sans);
+  text-align: center;
+}
+
 .mention small { margin-left: auto; }
 
 /* The picture */
 
-.cutaway { user-select: none; }
+.cutaway { overflow: visible; user-select: none; }
 .tappable { cursor: pointer; }
 
 .inked { stroke: var(--ink); stroke-width: 0.8; stroke-linejoin: round; stroke-linecap: round; }
@@ -118,6 +128,19 @@ h1 { margin: 0 auto 0 0; font-size: 1.9rem; font-weight: 700; }
 .slice.peeled { transform: translate(-130px, 90px); opacity: 0; visibility: hidden; pointer-events: none; }
 .nameplate { font: italic 700 9px var(--font-heading); text-anchor: middle; fill: var(--ink); stroke: none; }
 .reach { fill: none; stroke: transparent; stroke-width: 18; }
+
+.veil { fill: #0b1f45; opacity: 0.74; stroke: none; pointer-events: none; }
+.halo { stroke-width: 16; stroke-opacity: 0.3; }
+.beam { stroke-width: 6; }
+.far .halo { stroke-width: 10; stroke-opacity: 0.15; }
+.far .beam { stroke-width: 3; }
+.faint { opacity: 0.3; pointer-events: none; }
+.crowded .lit-slice { opacity: 0.45; }
+.xray .lattice { stroke: #e8edf2; }
+.ring { fill: none; stroke: white; stroke-width: 4; }
+.marker { pointer-events: none; }
+.marker circle { fill: white; stroke-width: 2; }
+.marker text { font: 700 15px var(--font-sans); text-anchor: middle; fill: var(--ink); stroke: none; }
 
 /* Things that move */
 

@@ -59,6 +59,8 @@ view Mentions(mentions: [Mention], if_none: Str) {
       style.--system={mention.medium.system.color}
       on.click={reader.go_to(mention.part)}
     >
+      if reader.mentioned.find(mention.part) is some(at) { <span class="key">{at + 1}</span> }
+      " "
       <b>{name_of(reader.dam.plan, mention.part)}</b>
       " "
       <small>"by {mention.medium.title.lower_ascii()}"</small>

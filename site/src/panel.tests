@@ -3,11 +3,12 @@ import ./build/dam { Dam }
 
 with test_tabs
 
+// This dam's river is at 940 cm and its lake at 4100, and 3160 / 26 steps is 121.5.
 test "the first screen gives the dam's own figures" {
   tab = open_tab("/?dam=1")
   expect tab.texts(css(".facts")) == [
-    "It stands 48 meters tall, and hides 2 turbines and a fish ladder. There are 30 pools to climb, "
-      + "and the tallest step is 118 cm. The coho salmon here can leap 120 cm.",
+    "It stands 44 meters tall, and hides 3 turbines and a fish ladder. There are 25 pools to climb, "
+      + "and the tallest step is 122 cm. The Chinook salmon here can leap 130 cm.",
   ]
 }
 
@@ -21,7 +22,7 @@ test "tapping a turbine captions it, and a name in the caption leads on to that 
   tab.click(css(".fed-by .mention"))
   expect tab.texts(css(".fed-by b")) == ["Lake", "Fuse box 1"]
   tab.click("Close")
-  expect tab.texts(css("h2")) == ["Heron Rapids Dam"]
+  expect tab.texts(css("h2")) == ["Silver Creek Dam"]
 }
 
 test "tapping a pipe names its two ends" {

@@ -36,6 +36,12 @@ pub view Peeler() {
   </div>
 }
 
+// A thumbnail shows its slice's share of the lit route, or else its larger conduits.
+fn is_in_thumbnail(id: Int) -> Bool {
+  if reader.picked is not none { return reader.lit_conduits.has(id) }
+  reader.dam.plan.conduits[id].medium is not :wire | :drain | :water_pipe
+}
+
 view Thumbnail(z: Int) {
   plan = reader.dam.plan
 
@@ -54,14 +60,15 @@ view Thumbnail(z: Int) {
         y={start.y}
         width={units(part.block.width)}
         height={units(part.block.height)}
-        fill="#a59c89"
+        fill={if reader.lit_parts.has(id) { "#3a322b" } else { "#b5ac99" }}
       />
     }
     for id, conduit in plan.conduits key id {
-      if conduit.medium is :wire | :drain | :water_pipe { continue }
+      if not is_in_thumbnail(id) { continue }
       for i, run in runs_in(reader.dam, id, z) key i {
         <path
-          d={line_through(run.points)}
+          d={run.line()}
+          stroke-linecap="round"
           fill="none"
           stroke={conduit.medium.system.color}
           stroke-width="24"

@@ -7,7 +7,7 @@ test "peeling shows each slice's own parts and conduits in turn, and stops at th
   plan = Dam(1).plan
   tab = open_tab("/?dam=1")
   expect tab.is_disabled("Put back")
-  for z in 0..6 {
+  for z in 0..7 {
     if z > 0 { tab.click("Peel") }
     expect tab.count(css(".front [data-part]"))
       == plan.parts.count(part => part.block.z == z or part.kind is :lake | :river)
@@ -23,9 +23,9 @@ test "peeling shows each slice's own parts and conduits in turn, and stops at th
 test "a slice can be chosen and put back, and a new dam starts whole" {
   tab = open_tab("/?dam=1")
   chosen = css("[role=tab][aria-selected=true]")
-  tab.click("6. Turbine")
+  tab.click("7. Turbine")
   tab.click("Put back")
-  expect tab.texts(chosen) == ["5. Ladder bends"]
+  expect tab.texts(chosen) == ["6. Ladder bends"]
   tab.click("New dam")
   expect tab.texts(chosen) == ["1. Turbine"]
 }

@@ -1,7 +1,9 @@
 // What the reader is looking at.
 import router
 import ./build/dam { Dam, Seed, last_seed }
+import ./rules/caption { caption_of }
 import ./rules/plan { Thing }
+import ./rules/route { parts_along, route_of }
 
 const first_seed: Seed = 1
 
@@ -16,6 +18,21 @@ pub var last_front = 0
 pub var picked: Thing? = none
 
 pub live depth = @dam.shape.slices.size
+
+pub live lit_conduits = if @picked is some(thing) {
+  route_of(@dam.plan, thing)
+} else {
+  List<Int>()
+}
+
+pub live lit_parts = parts_along(@dam.plan, @lit_conduits)
+
+// The parts that the caption names. Each has its place in this list as its number in the picture.
+pub live mentioned = if @picked is some(thing) {
+  caption_of(@dam.plan, thing).parts()
+} else {
+  List<Int>()
+}
 
 // The address holds the seed, so a dam can be shared, and Back returns to the last one.
 fn seed_in_address() -> Seed {

@@ -53,13 +53,15 @@ fn add_elevator(edit works: Works, x: Int, z: Int, bottom: Int) {
   })
 }
 
-// The room goes in the slice that has the fewest so far, so that every slice is worth a look.
+// The room goes in the emptiest slice that has none like it, so that every slice is worth a look.
 fn add_room(edit works: Works, edit rng: Rng, kind: Kind) {
   var slices = List.filled_by(works.shape.slices.size, z => z)
   rng.shuffle(edit slices)
-  slices.sort_by(
-    z => works.plan.parts.count(part => part.block.z == z and wanted_rooms.has(part.kind))
-  )
+  slices.sort_by(z => {
+    kinds = works.plan.parts.filter(part => part.block.z == z).map(part => part.kind)
+    (kinds.has(kind), kinds.count(other => wanted_rooms.has(other)))
+  })
+
   for z in slices {
     spots = spots_for(works, z, room_width, room_height).filter(spot => suits_floor(kind, spot.y))
     if rng.choice(spots) is some(spot) {

@@ -32,6 +32,15 @@ const supplies: List<(Medium, Kind, Kind)> = [
 pub fn add_services(edit works: Works) {
   dig_galleries(edit works)
 
+  // The back turbine powers the dam itself, which keeps the front one's route simple to read.
+  transformers = works.plan.parts_where(part => part.kind == :transformer)
+  connect(
+    edit works,
+    :cable,
+    transformers[transformers.size - 1],
+    works.plan.first_of(:switch_room),
+  )
+
   back = works.shape.slices.size - 1
   pylon =
     works.place(:pylon, Block { x: works.shape.toe - 4, y: deck, z: back, width: 3, height: 9 })
@@ -76,7 +85,6 @@ fn add_town(edit works: Works, pylon: Int) {
 // The dam runs on its own power, which goes from the switch room to a fuse box in each slice.
 fn add_wiring(edit works: Works) {
   switch_room = works.plan.first_of(:switch_room)
-  connect(edit works, :cable, works.plan.first_of(:transformer), switch_room)
   for fuse_box in works.plan.parts_where(part => part.kind == :fuse_box) {
     connect(edit works, :wire, switch_room, fuse_box)
     z = works.plan.parts[fuse_box].block.z

@@ -21,7 +21,7 @@ table pen_for(medium: Medium) -> Pen {
 
 pub view ConduitRun(dam: Dam, medium: Medium, run: Run) {
   // A thin wire is as easy to tap as the whole cell that it runs in.
-  <path class="reach" d={line_through(run.points + run.points[run.points.size - 1..])}/>
+  <path class="reach" d={run.line()}/>
   match medium {
     :passage => <Gallery run={run}/>
     :ladder => <Flight dam={dam} run={run}/>

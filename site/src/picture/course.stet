@@ -2,10 +2,20 @@
 import ../build/dam { Dam }
 import ../build/fishway { Pool, pool_depth, pool_width }
 import ../rules/grid { Block }
-import ./projection { Point, center, level_y, top_left, units }
+import ../rules/plan { Part }
+import ./projection { Point, center, level_y, line_through, setback, top_left, units }
 
 // A point within slice z.
 pub data Waypoint { point: Point, z: Int }
+
+pub fn Waypoint.in_picture(self) -> Point { @point.plus(setback(F64(@z))) }
+
+// The middle of a part. Open water is in every slice, so it's taken to be in the one that shows.
+pub fn spot_of(part: Part, front: Int) -> Waypoint {
+  block = part.block
+  point = top_left(block).plus(Point(units(block.width) / 2.0, units(block.height) / 2.0))
+  Waypoint { point, z: if part.kind.is_open_water() { front } else { block.z } }
+}
 
 // An unbroken piece of a conduit within one slice. Its holes are where it passes into another.
 pub data Run { z: Int, points: List<Point>, holes: List<Hole> = [] }
@@ -72,6 +82,9 @@ pub fn runs_of(dam: Dam, id: Int) -> List<Run> {
 
   runs
 }
+
+// The last point is repeated, so that a run that only passes through its slice is drawn as a dot.
+pub fn Run.line(self) -> Text { line_through(@points + @points[@points.size - 1..]) }
 
 // A level or upright stretch keeps only its two ends.
 fn Run.add(edit self, next: Point) {

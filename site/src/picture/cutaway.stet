@@ -9,6 +9,7 @@ import ./projection { move_to, setback, whole_picture }
 import ./scenery { Scenery }
 import ./slab { Bedrock, Concrete, Lake, Paints, River }
 import ./tappable { Tappable }
+import ./xray { XRay }
 
 pub view Cutaway() {
   area = whole_picture
@@ -24,6 +25,7 @@ pub view Cutaway() {
     <g class="inked" color={reader.dam.salmon.color}>
       <Scenery seed={reader.dam.seed} depth={reader.depth}/>
       for z in reverse 0..reader.depth { <Slice dam={reader.dam} z={z}/> }
+      if reader.picked is some(picked) { <XRay dam={reader.dam} picked={picked}/> }
     </g>
   </svg>
 }

@@ -32,7 +32,7 @@ pub view Transformer() {
 
 pub view Pylon() {
   <rect width="60" height="180" fill="transparent" stroke="none"/>
-  <g fill="none" stroke="#56626e">
+  <g class="lattice" fill="none" stroke="#56626e">
     <path
       d="M6 178 22 70 24 18 30 2 36 18 38 70 54 178M0 30H60L36 18H24ZM6 58H54L37 46H23Z"
       stroke-width="2"

@@ -7,10 +7,20 @@ import ./plant_rooms
 import ./projection { move_to, top_left, units }
 import ./staff_rooms
 
-pub view PartPicture(plan: Plan, id: Int) {
+pub view PartPicture(plan: Plan, id: Int, is_ringed: Bool = false) {
   part = plan.parts[id]
 
   <g transform={move_to(top_left(part.block))}>
+    if is_ringed {
+      <rect
+        class="ring"
+        x="-4"
+        y="-4"
+        width={units(part.block.width) + 8.0}
+        height={units(part.block.height) + 8.0}
+        rx="6"
+      />
+    }
     match part.kind {
       :intake => <machines.Intake/>
       :turbine => <machines.Turbine/>

@@ -41,6 +41,16 @@ pub fn caption_of(plan: Plan, thing: Thing) -> Caption {
   }
 }
 
+// The parts that are named, in order, and each once.
+pub fn Caption.parts(self) -> List<Int> {
+  var parts = List<Int>()
+  for mention in @fed_by + @feeds {
+    if not parts.has(mention.part) { parts.push(mention.part) }
+  }
+
+  parts
+}
+
 spec fn is_joined(plan: Plan, from: Int, to: Int, medium: Medium) -> Bool {
   any conduit in plan.conduits {
     conduit.from == from and conduit.to == to and conduit.medium == medium

@@ -1,10 +1,10 @@
 // What a dam is made of: the kinds of part, the kinds of conduit, and which may join which.
 
-pub table System | title: Str | color: Literal {
-  water          | "Water"    | "#1f7fc1"
-  power          | "Power"    | "#d98500"
-  people         | "People"   | "#3f9142"
-  salmon         | "Salmon"   | "#dd4f6b"
+pub table System | title: Str | color: Literal | glow: Literal {
+  water          | "Water"    | "#1f7fc1"      | "#5fd0ff"
+  power          | "Power"    | "#d98500"      | "#ffcb2e"
+  people         | "People"   | "#3f9142"      | "#8cef7a"
+  salmon         | "Salmon"   | "#dd4f6b"      | "#ff8fa6"
 }
 
 // A passage can go on through a `through` part, and has to end at a `dead_end`.

@@ -1,0 +1,121 @@
+// Dims the dam, and draws the lit route over it, in every slice at once.
+import ../build/dam { Dam }
+import ../reader
+import ../rules/plan { Conduit, Thing }
+import ./conduits { ConduitRun }
+import ./course { course_of, runs_in, spot_of }
+import ./parts { PartPicture }
+import ./projection { Point, line_through, move_to, setback, top_left }
+import ./slab { Lake, River }
+import ./tappable { Tappable }
+
+// On a route with more parts than this, those that the caption doesn't name are faint.
+const crowd = 11
+
+pub view XRay(dam: Dam, picked: Thing) {
+  near_parts = reader.mentioned + own_part(picked)
+  near = reader.lit_conduits.filter(id => is_at(dam, id, picked))
+  far_parts = dam.plan
+    .parts_where(_ => true)
+    .filter(id => reader.lit_parts.has(id) and not near_parts.has(id))
+  far = reader.lit_conduits.filter(id => not near.has(id))
+
+  // The veil reaches well past the picture, to cover a frame of any shape.
+  <rect class="veil" x="-2500" y="-3000" width="6400" height="5400"/>
+  <g class="xray">
+    for id in reader.lit_parts {
+      if dam.plan.parts[id].kind.is_open_water() { <OpenWater dam={dam} id={id}/> }
+    }
+    <g class="far" class.crowded={reader.lit_parts.size > crowd}>
+      <Lit dam={dam} conduits={far} parts={far_parts}/>
+    </g>
+    <Lit dam={dam} conduits={near} parts={near_parts}/>
+    for i, id in reader.mentioned key id { <Marker dam={dam} id={id} number={i + 1}/> }
+  </g>
+}
+
+fn own_part(thing: Thing) -> List<Int> {
+  if thing is :part(id) { [id] } else { [] }
+}
+
+fn is_at(dam: Dam, id: Int, thing: Thing) -> Bool {
+  conduit = dam.plan.conduits[id]
+  thing == :conduit(id) or thing == :part(conduit.from) or thing == :part(conduit.to)
+}
+
+view Lit(dam: Dam, conduits: [Int], parts: [Int]) {
+  for id in conduits { <Glow dam={dam} id={id}/> }
+  for z in reverse 0..dam.shape.slices.size {
+    <g class="lit-slice" transform={move_to(setback(F64(z)))}>
+      for id in conduits { <LitRuns dam={dam} id={id} z={z}/> }
+      for id in parts {
+        part = dam.plan.parts[id]
+        if part.block.z != z or part.kind.is_open_water() { continue }
+        <Tappable thing={:part(id)}>
+          <PartPicture plan={dam.plan} id={id} is_ringed={reader.picked == some(:part(id))}/>
+        </Tappable>
+      }
+    </g>
+  }
+}
+
+// Open water is lit in the front slice, and faintly in any other where the route meets it.
+view OpenWater(dam: Dam, id: Int) {
+  for z in reverse 0..dam.shape.slices.size {
+    if z != reader.front
+        and not reader.lit_conduits.any(lit => meets(dam.plan.conduits[lit], id, z)) {
+      continue
+    }
+    <g class.faint={z != reader.front} transform={move_to(setback(F64(z)))}>
+      <Tappable thing={:part(id)}>
+        if dam.plan.parts[id].kind == :lake {
+          <Lake shape={dam.shape}/>
+        } else {
+          <River shape={dam.shape}/>
+        }
+      </Tappable>
+    </g>
+  }
+}
+
+fn meets(conduit: Conduit, part: Int, z: Int) -> Bool {
+  (conduit.from == part and conduit.path.first()?.z == z)
+    or (conduit.to == part and conduit.path.last()?.z == z)
+}
+
+view Glow(dam: Dam, id: Int) {
+  line = line_through(course_of(dam, id).map(waypoint => waypoint.in_picture()))
+
+  <Tappable thing={:conduit(id)}>
+    <g data-lit={id} fill="none" stroke={dam.plan.conduits[id].medium.system.glow}>
+      <path class="halo" d={line}/>
+      <path class="beam" d={line}/>
+      <path class="flecks" d={line} stroke="white" stroke-width="1.8"/>
+    </g>
+  </Tappable>
+}
+
+// Away from the front slice, a conduit is just its glow. The ladder is worth seeing whole.
+view LitRuns(dam: Dam, id: Int, z: Int) {
+  medium = dam.plan.conduits[id].medium
+
+  if medium is :wire | :power_line or (z != reader.front and medium != :ladder) { return }
+  for i, run in runs_in(dam, id, z) key i {
+    <Tappable thing={:conduit(id)}><ConduitRun dam={dam} medium={medium} run={run}/></Tappable>
+  }
+}
+
+// The number that the caption gives this part.
+view Marker(dam: Dam, id: Int, number: Int) {
+  part = dam.plan.parts[id]
+  at: Point = if part.kind.is_open_water() {
+    spot_of(part, reader.front).in_picture()
+  } else {
+    top_left(part.block).plus(setback(F64(part.block.z)))
+  }
+
+  <g class="marker" data-marks={id} transform={move_to(at)}>
+    <circle r="12"/>
+    <text y="5">{number}</text>
+  </g>
+}
