@@ -36,6 +36,8 @@ h1 { margin: 0 auto 0 0; font-size: 1.9rem; font-weight: 700; }
 
 .stage { grid-area: stage; position: relative; background: linear-gradient(#cde8f4, #eef5ee 55%, var(--paper)); }
 
+.frame { height: 100%; }
+
 /* The row of slices */
 
 .peeler {
@@ -82,6 +84,24 @@ h1 { margin: 0 auto 0 0; font-size: 1.9rem; font-weight: 700; }
 .panel h3 { margin: 0 0 0.4rem; font: 700 0.75rem var(--font-sans); letter-spacing: 0.08em; text-transform: uppercase; color: #7a6a55; }
 .panel select { flex: none; width: 100%; }
 
+.journeys { display: grid; grid-template-columns: repeat(4, 1fr); column-gap: 0.4rem; }
+.journeys h3 { grid-column: 1 / -1; }
+
+.journeys button {
+  flex-direction: column;
+  gap: 0.15rem;
+  height: auto;
+  padding: 0.5rem 0;
+  border: 2px solid var(--system);
+  background: color-mix(in srgb, var(--system) 12%, white);
+  color: color-mix(in srgb, var(--system) 65%, black);
+  font-weight: 700;
+}
+
+.journeys button[aria-pressed="true"] { background: color-mix(in srgb, var(--system) 80%, black); color: white; }
+.journeys svg { width: 1.6rem; height: 1.6rem; }
+.steps { display: flex; align-items: center; justify-content: space-between; }
+
 .caption { flex: 1; min-height: 0; margin: 0 -0.3rem; padding: 0 0.3rem; overflow-y: auto; outline: none; }
 .caption header { display: flex; align-items: center; justify-content: space-between; }
 .caption section { margin-bottom: 1rem; }
@@ -122,6 +142,7 @@ h1 { margin: 0 auto 0 0; font-size: 1.9rem; font-weight: 700; }
 .tappable { cursor: pointer; }
 
 .inked { stroke: var(--ink); stroke-width: 0.8; stroke-linejoin: round; stroke-linecap: round; }
+.sky { fill: transparent; stroke: none; }
 .concrete { fill: url(#concrete); stroke-width: 2; }
 .rock { fill: url(#rock); stroke-width: 1.5; }
 .depths { fill: url(#deep); stroke: #2c6b96; }
@@ -130,6 +151,7 @@ h1 { margin: 0 auto 0 0; font-size: 1.9rem; font-weight: 700; }
 .reach { fill: none; stroke: transparent; stroke-width: 18; }
 
 .veil { fill: #0b1f45; opacity: 0.74; stroke: none; pointer-events: none; }
+.veil.thin { opacity: 0.5; }
 .halo { stroke-width: 16; stroke-opacity: 0.3; }
 .beam { stroke-width: 6; }
 .far .halo { stroke-width: 10; stroke-opacity: 0.15; }

@@ -1,5 +1,6 @@
 // The words beside the picture.
 import icons { Icon }
+import ./journeys { JourneyPicker, JourneySteps }
 import ./reader
 import ./rules/caption { Mention, caption_of, name_of }
 import ./rules/grid { cell_centimeters }
@@ -8,6 +9,8 @@ import ./words { explain, ladder_facts }
 
 pub view Panel() {
   <aside class="panel">
+    <JourneyPicker/>
+    if reader.journey is some(journey) { <JourneySteps journey={journey}/> }
     <div class="caption" aria-live="polite" tabindex="-1">
       if reader.picked is some(thing) { <ThingCaption thing={thing}/> } else { <Welcome/> }
     </div>

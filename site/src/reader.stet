@@ -1,11 +1,20 @@
 // What the reader is looking at.
 import router
 import ./build/dam { Dam, Seed, last_seed }
+import ./camera
+import ./picture/course { spot_of }
 import ./rules/caption { caption_of }
+import ./rules/catalog { System }
+import ./rules/journey { journey_of }
 import ./rules/plan { Thing }
-import ./rules/route { parts_along, route_of }
+import ./rules/route { ids_where, is_at, parts_along, route_of }
 
 const first_seed: Seed = 1
+
+// `at` is a position in `stops`.
+pub data Journey { system: System, stops: List<Thing>, at: Int }
+
+type Focus = whole_dam | thing(Thing) | journey(Journey)
 
 pub var dam = Dam(seed_in_address())
 
@@ -15,24 +24,28 @@ pub var front = 0
 // The slice that showed last, which stays drawn while it slides away or is covered.
 pub var last_front = 0
 
-pub var picked: Thing? = none
+var focus = Focus.whole_dam
 
 pub live depth = @dam.shape.slices.size
+pub live journey: Journey? = if @focus is :journey(journey) { journey } else { none }
 
-pub live lit_conduits = if @picked is some(thing) {
-  route_of(@dam.plan, thing)
-} else {
-  List<Int>()
+pub live picked: Thing? = match @focus {
+  :whole_dam => none
+  :thing(thing) => thing
+  :journey(under_way) => under_way.stops[under_way.at]
+}
+
+pub live lit_conduits: List<Int> = match @focus {
+  :whole_dam => []
+  :thing(thing) => route_of(@dam.plan, thing)
+  :journey(Journey { stops, at, .. }) =>
+    ids_where(@dam.plan, id => stops.has(:conduit(id)) or is_at(@dam.plan, id, stops[at]))
 }
 
 pub live lit_parts = parts_along(@dam.plan, @lit_conduits)
 
 // The parts that the caption names. Each has its place in this list as its number in the picture.
-pub live mentioned = if @picked is some(thing) {
-  caption_of(@dam.plan, thing).parts()
-} else {
-  List<Int>()
-}
+pub live mentioned = @picked.map(thing => caption_of(@dam.plan, thing).parts()) else []
 
 // The address holds the seed, so a dam can be shared, and Back returns to the last one.
 fn seed_in_address() -> Seed {
@@ -47,7 +60,8 @@ task follow_address {
   @dam = Dam(seed_in_address())
   @front = 0
   @last_front = 0
-  @picked = none
+  @focus = :whole_dam
+  camera.show_all()
 }
 
 pub fn visit(seed: Seed) {
@@ -65,12 +79,32 @@ pub fn peel_to(slice: Int) {
   @front = slice
 }
 
-pub fn pick(thing: Thing) { @picked = thing }
-pub fn put_down() { @picked = none }
+pub fn pick(thing: Thing) { @focus = :thing(thing) }
+
+pub fn put_down() {
+  if @focus is :journey(_) { camera.show_all() }
+  @focus = :whole_dam
+}
 
 // Picks a part that may be out of sight, and uncovers it.
 pub fn go_to(id: Int) {
   pick(:part(id))
-  part = @dam.plan.parts[id]
-  if not part.kind.is_open_water() { peel_to(part.block.z) }
+  spot = spot_of(@dam.plan.parts[id], @front)
+  peel_to(spot.z)
+  camera.pan_to(spot.in_picture())
+}
+
+pub fn set_out(system: System) {
+  @focus = :journey(Journey { system, stops: journey_of(@dam.plan, system), at: 0 })
+}
+
+// Going past the last stop ends the journey.
+pub fn move_on(steps: Int) {
+  :journey(under_way) = @focus else return
+  at = max(0, under_way.at + steps)
+  if at < under_way.stops.size {
+    @focus = :journey(Journey { ..under_way, at })
+  } else {
+    put_down()
+  }
 }

@@ -29,13 +29,14 @@ const second_words: List<Text> = [
 // A layout that runs out of room, or that the plan refuses, is thrown away for the seed's next one.
 pub fn Dam.new(seed: Seed) -> Dam {
   for attempt in 0..most_attempts {
-    return attempt_dam(seed, random.stream(seed, attempt)) catch _ { continue }
+    return attempt_dam(seed, attempt) catch _ { continue }
   }
 
   panic("no layout fits dam {seed}")
 }
 
-fn attempt_dam(seed: Seed, take rng: Rng) -> Dam {
+fn attempt_dam(seed: Seed, attempt: Int) -> Dam {
+  var rng = random.stream(seed, attempt)
   name = "{pick(edit rng, first_words)} {pick(edit rng, second_words)} Dam"
   salmon = pick(edit rng, Salmon.all)
   var works = Works(Shape(edit rng))

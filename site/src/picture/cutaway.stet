@@ -7,8 +7,9 @@ import ./course { runs_in }
 import ./parts { PartPicture }
 import ./projection { move_to, setback, whole_picture }
 import ./scenery { Scenery }
-import ./slab { Bedrock, Concrete, Lake, Paints, River }
+import ./slab { Backdrop, Bedrock, Concrete, Lake, Paints, River }
 import ./tappable { Tappable }
+import ./traveler { Traveler }
 import ./xray { XRay }
 
 pub view Cutaway() {
@@ -19,13 +20,21 @@ pub view Cutaway() {
     viewBox="{area.x} {area.y} {area.width} {area.height}"
     role="img"
     aria-label="A cutaway of {reader.dam.name}"
-    on.click={reader.put_down()}
   >
     <Paints/>
-    <g class="inked" color={reader.dam.salmon.color}>
+    <g
+      class="inked"
+      color={reader.dam.salmon.color}
+      role="presentation"
+      on.click={reader.put_down()}
+    >
+      <Backdrop class="sky"/>
       <Scenery seed={reader.dam.seed} depth={reader.depth}/>
       for z in reverse 0..reader.depth { <Slice dam={reader.dam} z={z}/> }
       if reader.picked is some(picked) { <XRay dam={reader.dam} picked={picked}/> }
+      if reader.journey is some(journey) {
+        <Traveler key="{journey.system.name} {journey.at}" journey={journey}/>
+      }
     </g>
   </svg>
 }

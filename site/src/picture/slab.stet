@@ -32,6 +32,9 @@ pub view Paints() {
   </defs>
 }
 
+// This reaches well past the picture, to fill a frame of any shape.
+pub view Backdrop(...rect) {<rect x="-2500" y="-3000" width="6400" height="5400" .../>}
+
 // The concrete's corners, clockwise from its upstream foot.
 pub fn outline(shape: Shape) -> List<Point> {
   [

@@ -2,11 +2,12 @@
 import ../build/dam { Dam }
 import ../reader
 import ../rules/plan { Conduit, Thing }
+import ../rules/route { is_at }
 import ./conduits { ConduitRun }
 import ./course { course_of, runs_in, spot_of }
 import ./parts { PartPicture }
 import ./projection { Point, line_through, move_to, setback, top_left }
-import ./slab { Lake, River }
+import ./slab { Backdrop, Lake, River }
 import ./tappable { Tappable }
 
 // On a route with more parts than this, those that the caption doesn't name are faint.
@@ -14,14 +15,13 @@ const crowd = 11
 
 pub view XRay(dam: Dam, picked: Thing) {
   near_parts = reader.mentioned + own_part(picked)
-  near = reader.lit_conduits.filter(id => is_at(dam, id, picked))
+  near = reader.lit_conduits.filter(id => is_at(dam.plan, id, picked))
   far_parts = dam.plan
     .parts_where(_ => true)
     .filter(id => reader.lit_parts.has(id) and not near_parts.has(id))
   far = reader.lit_conduits.filter(id => not near.has(id))
 
-  // The veil reaches well past the picture, to cover a frame of any shape.
-  <rect class="veil" x="-2500" y="-3000" width="6400" height="5400"/>
+  <Backdrop class="veil" class.thin={reader.journey is not none}/>
   <g class="xray">
     for id in reader.lit_parts {
       if dam.plan.parts[id].kind.is_open_water() { <OpenWater dam={dam} id={id}/> }
@@ -36,11 +36,6 @@ pub view XRay(dam: Dam, picked: Thing) {
 
 fn own_part(thing: Thing) -> List<Int> {
   if thing is :part(id) { [id] } else { [] }
-}
-
-fn is_at(dam: Dam, id: Int, thing: Thing) -> Bool {
-  conduit = dam.plan.conduits[id]
-  thing == :conduit(id) or thing == :part(conduit.from) or thing == :part(conduit.to)
 }
 
 view Lit(dam: Dam, conduits: [Int], parts: [Int]) {

@@ -29,6 +29,12 @@ pub fn parts_along(plan: Plan, route: [Int]) -> Set<Int> {
   parts
 }
 
+// Whether this conduit is the thing, or has an end at it.
+pub fn is_at(plan: Plan, id: Int, thing: Thing) -> Bool {
+  conduit = plan.conduits[id]
+  thing == :conduit(id) or thing == :part(conduit.from) or thing == :part(conduit.to)
+}
+
 fn trace_from(plan: Plan, starts: [Int], direction: Direction) -> List<Int> {
   require starts.all(id => 0 <= id < plan.conduits.size)
 

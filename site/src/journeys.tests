@@ -1,0 +1,74 @@
+import test_tabs { BrowserTab, css, open_tab, wait }
+
+with test_tabs
+
+const chosen_slice = css("[role=tab][aria-selected=true]")
+
+fn open_slowly() -> BrowserTab {
+  tab = open_tab("/?dam=1")
+  tab.set_frame_rate(5)
+  tab
+}
+
+test "following the water visits each stop in turn, and finishing returns to the whole dam" {
+  tab = open_slowly()
+  tab.click("Water")
+  expect tab.is_disabled("Back")
+  for i, title in ["Lake", "Inlet", "Intake gate 1", "Penstock", "Turbine 1", "Tailrace"] {
+    expect tab.texts(css(".steps span, h2")) == ["Stop {i + 1} of 7", title]
+    tab.click("Next")
+  }
+
+  wait(3s)
+  expect tab.texts(css("h2")) == ["River"] and not tab.is_disabled("Show all")
+  tab.click("Finish")
+  wait(3s)
+  expect tab.texts(css("h2")) == ["Silver Creek Dam"] and tab.is_disabled("Show all")
+}
+
+test "the slices peel themselves to keep the traveler in sight, going back as well as on" {
+  tab = open_slowly()
+  tab.click("Power")
+  for _ in 0..5 { tab.click("Next") }
+  wait(6s)
+  expect tab.texts(chosen_slice) == ["7. Turbine"]
+  tab.click("Back")
+  wait(2s)
+  expect tab.texts(chosen_slice) == ["1. Turbine"]
+}
+
+test "a journey that's interrupted on the ladder moves nothing afterward" {
+  tab = open_slowly()
+  tab.click("Salmon")
+  for _ in 0..3 { tab.click("Next") }
+  wait(1s)
+  expect tab.count(css(".traveler")) == 1 and tab.texts(chosen_slice) == ["5. Fish ladder"]
+
+  tab.click(each("Close", "Salmon", "New dam", "2 Lake by fish ladder"))
+  slice = tab.texts(chosen_slice)
+  for _ in 0..10 {
+    wait(1s)
+    expect tab.count(css(".traveler, .steps")) == 0 and tab.texts(chosen_slice) == slice
+  }
+}
+
+test "a reader who zooms out on the way isn't pulled back in until the next stop" {
+  tab = open_slowly()
+  tab.click("Salmon")
+  for _ in 0..3 { tab.click("Next") }
+  wait(2s)
+  tab.click("Show all")
+  wait(2s)
+  expect tab.is_disabled("Show all")
+  tab.click("Next")
+  wait(2s)
+  expect not tab.is_disabled("Show all")
+}
+
+test "another journey starts from its own first stop" {
+  tab = open_slowly()
+  tab.click("Water")
+  tab.click("Next")
+  tab.click("Salmon")
+  expect tab.texts(css(".steps span, h2")) == ["Stop 1 of 9", "River"]
+}
