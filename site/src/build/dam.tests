@@ -14,6 +14,7 @@ test "a dam keeps the rules, when they're counted cell by cell" {
   check_ladder(dam)
   check_everything_is_served(dam.plan)
   check_conduits_are_buried(dam)
+  check_slides_run_downhill(dam.plan)
 }
 
 fn check_no_cell_is_shared(plan: Plan) {
@@ -60,5 +61,11 @@ fn check_conduits_are_buried(dam: Dam) {
   for conduit in dam.plan.conduits {
     is_buried = conduit.cells().all(cell => dam.shape.is_concrete(cell))
     expect is_buried == (conduit.medium is not :spillway | :power_line)
+  }
+}
+
+fn check_slides_run_downhill(plan: Plan) {
+  for slide in plan.conduits.filter(conduit => conduit.medium == :fish_slide) {
+    for i in 1..slide.path.size { expect slide.path[i].y <= slide.path[i - 1].y }
   }
 }

@@ -7,8 +7,11 @@ import ./tunneler { Prices, dig }
 import ./works { NoRoom, Works, path_through }
 
 // People would rather walk than climb. Pipes and wires stay in one slice if they can, to be seen.
-const gallery_prices = Prices { along: 2, up: 5, back: 9, turn: 4 }
-const service_prices = Prices { along: 2, up: 2, back: 12, turn: 5 }
+table prices_for(medium: Medium) -> Prices {
+  :passage    => Prices { along: 2, up: 5, back: 9, turn: 4 }
+  :fish_slide => Prices { along: 2, up: 2, back: 12, turn: 5, may_climb: false }
+  else        => Prices { along: 2, up: 2, back: 12, turn: 5 }
+}
 
 // Every part of the first kind is joined to every part of the second. Supplies come first.
 const supplies: List<(Medium, Kind, Kind)> = [
@@ -102,8 +105,7 @@ fn connect(edit works: Works, medium: Medium, from: Int, to: Int) {
 fn nearest_link(works: Works, medium: Medium, sources: [Int], destinations: [Int]) -> Conduit {
   starts = openings_of(works, medium, sources)
   goals = openings_of(works, medium, destinations)
-  prices = if medium == :passage { gallery_prices } else { service_prices }
-  path = dig(works, starts.keys(), goals.keys(), prices) else fail NoRoom {}
+  path = dig(works, starts.keys(), goals.keys(), prices_for(medium)) else fail NoRoom {}
   from = starts.get(path[0]) else panic("a tunnel begins at a start")
   to = goals.get(path[path.size - 1]) else panic("a tunnel ends at a goal")
   Conduit { medium, from, to, path }

@@ -3,7 +3,7 @@ import ../rules/grid { Cell }
 import ./works { Works }
 
 // What a step costs in each direction. A price on turning keeps the runs straight.
-pub data Prices { along: Int, up: Int, back: Int, turn: Int }
+pub data Prices { along: Int, up: Int, back: Int, turn: Int, may_climb: Bool = true }
 
 type Axis = along | up | back
 
@@ -54,6 +54,7 @@ fn steps_from(step: Step, before: Int, prices: Prices) -> List<Step> {
   for axis in Axis.all {
     turn = if axis == step.axis { 0 } else { prices.turn }
     for way in [-1, 1] {
+      if axis == :up and way == 1 and not prices.may_climb { continue }
       (cell, price) = match axis {
         :along => (step.cell.moved(x: way), prices.along)
         :up => (step.cell.moved(y: way), prices.up)
