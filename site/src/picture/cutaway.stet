@@ -10,6 +10,7 @@ import ./scenery { Scenery }
 import ./slab { Backdrop, Bedrock, Concrete, Lake, Paints, River }
 import ./tappable { Tappable }
 import ./traveler { Traveler }
+import ./wildlife { Fossils, LakeLife, RiverLife }
 import ./xray { XRay }
 
 pub view Cutaway() {
@@ -40,13 +41,22 @@ pub view Cutaway() {
 }
 
 view Slice(dam: Dam, z: Int) {
+  is_open = z == reader.front or z == reader.last_front
+
   <g class="slice" class.front={z == reader.front} class.peeled={z < reader.front}>
     <g transform={move_to(setback(F64(z)))}>
-      <Tappable thing={:part(dam.plan.first_of(:lake))}><Lake shape={dam.shape}/></Tappable>
+      <Tappable thing={:part(dam.plan.first_of(:lake))}>
+        <Lake shape={dam.shape}/>
+        if is_open { <LakeLife dam={dam} z={z}/> }
+      </Tappable>
       <Concrete shape={dam.shape}/>
-      <Tappable thing={:part(dam.plan.first_of(:river))}><River shape={dam.shape}/></Tappable>
+      <Tappable thing={:part(dam.plan.first_of(:river))}>
+        <River shape={dam.shape}/>
+        if is_open { <RiverLife dam={dam} z={z}/> }
+      </Tappable>
       <Bedrock/>
-      <Contents dam={dam} z={z} is_open={z == reader.front or z == reader.last_front}/>
+      if is_open { <Fossils dam={dam} z={z}/> }
+      <Contents dam={dam} z={z} is_open={is_open}/>
     </g>
   </g>
 }

@@ -9,6 +9,7 @@ import ./parts { PartPicture }
 import ./projection { Point, line_through, move_to, setback, top_left }
 import ./slab { Backdrop, Lake, River }
 import ./tappable { Tappable }
+import ./wildlife { LakeLife, RiverLife }
 
 // On a route with more parts than this, those that the caption doesn't name are faint.
 const crowd = 11
@@ -65,8 +66,10 @@ view OpenWater(dam: Dam, id: Int) {
       <Tappable thing={:part(id)}>
         if dam.plan.parts[id].kind == :lake {
           <Lake shape={dam.shape}/>
+          if z == reader.front { <LakeLife dam={dam} z={z}/> }
         } else {
           <River shape={dam.shape}/>
+          if z == reader.front { <RiverLife dam={dam} z={z}/> }
         }
       </Tappable>
     </g>
