@@ -36,7 +36,7 @@ h1 { margin: 0 auto 0 0; font-size: 1.9rem; font-weight: 700; }
 
 .stage { grid-area: stage; position: relative; background: linear-gradient(#cde8f4, #eef5ee 55%, var(--paper)); }
 
-.frame { height: 100%; }
+.frame { height: 100%; container-type: size; }
 
 /* The row of slices */
 
@@ -55,18 +55,20 @@ h1 { margin: 0 auto 0 0; font-size: 1.9rem; font-weight: 700; }
 
 .peeler [role="tab"] {
   display: grid;
-  flex: none;
+  flex: 0 1 auto;
+  grid-template-columns: minmax(0, 1fr);
+  min-width: 0;
   justify-items: center;
   gap: 0.15rem;
   height: auto;
-  padding: 0.35rem 0.4rem;
+  padding: 0.35rem 0.25rem;
   border: 2px solid transparent;
   border-radius: 0.6rem;
   font-size: 0.78rem;
 }
 
 .peeler [role="tab"][aria-selected="true"] { border-color: var(--primary); background: white; box-shadow: none; }
-.peeler .thumbnail { width: 5rem; height: 2.9rem; }
+.peeler .thumbnail { width: 5rem; max-width: 100%; height: auto; }
 
 /* The panel */
 
@@ -136,9 +138,44 @@ h1 { margin: 0 auto 0 0; font-size: 1.9rem; font-weight: 700; }
 
 .mention small { margin-left: auto; }
 
+.hunt { display: grid; grid-template-columns: repeat(3, 1fr); column-gap: 0.4rem; padding-top: 0.7rem; border-top: 1px solid var(--rule); }
+.hunt h3 { grid-column: 1 / -1; }
+.hunt span { display: flex; align-items: center; gap: 0.3rem; padding: 0.15rem 0.4rem; border-radius: 0.5rem; white-space: nowrap; }
+.hunt svg { flex: none; width: 1.9rem; }
+.hunt .found { background: #dcefc8; font-weight: 700; }
+
+/* Smaller windows */
+
+@media (max-width: 78rem) {
+  .peeler .role { position: absolute; width: 1px; overflow: hidden; clip-path: inset(50%); }
+}
+
+@media (max-height: 40rem) {
+  .panel { overflow-y: auto; }
+  .caption { flex: none; }
+  .peeler .thumbnail { width: 2.5rem; }
+}
+
+@media (max-width: 56rem) {
+  .book { grid-template-columns: minmax(0, 1fr) 19rem; }
+  .book > header { padding: 0.4rem 0.75rem; }
+  h1 { font-size: 1.5rem; }
+  .peeler { gap: 0.25rem; padding: 0.3rem 0.4rem; }
+  .peeler [role="tablist"] { gap: 0; }
+  .peeler [role="tab"] { padding: 0.15rem 0; }
+}
+
+@media (max-width: 56rem) and (orientation: portrait) {
+  .book { display: block; height: auto; min-height: 100dvh; }
+  .stage { position: sticky; top: 0; z-index: 1; height: min(80vw, 50dvh); }
+  .panel { border-top: 1px solid var(--rule); border-left: 0; }
+}
+
 /* The picture */
 
-.cutaway { overflow: visible; user-select: none; }
+/* The camera aims by shares of this element, so it has to be exactly the drawing's shape. */
+.cutaway { width: min(100cqw, 100cqh * var(--shape)); height: auto; overflow: visible; user-select: none; }
+.frame :has(> .cutaway) { width: fit-content; margin-inline: auto; }
 .tappable { cursor: pointer; }
 
 .inked { stroke: var(--ink); stroke-width: 0.8; stroke-linejoin: round; stroke-linecap: round; }
@@ -148,7 +185,7 @@ h1 { margin: 0 auto 0 0; font-size: 1.9rem; font-weight: 700; }
 .depths { fill: url(#deep); stroke: #2c6b96; }
 .slice.peeled { transform: translate(-130px, 90px); opacity: 0; visibility: hidden; pointer-events: none; }
 .nameplate { font: italic 700 9px var(--font-heading); text-anchor: middle; fill: var(--ink); stroke: none; }
-.reach { fill: none; stroke: transparent; stroke-width: 18; }
+.reach { fill: none; stroke: transparent; stroke-width: 18; stroke-linecap: butt; }
 
 .veil { fill: #0b1f45; opacity: 0.74; stroke: none; pointer-events: none; }
 .veil.thin { opacity: 0.5; }

@@ -1,4 +1,4 @@
-import test_tabs { css, open_tab }
+import test_tabs { css, open_blank_tab, open_tab, wait }
 
 with test_tabs
 
@@ -14,9 +14,9 @@ test "a dam's number is in the address, so it can be shared and gone back to" {
   expect tab.address() == "/?dam=7"
 }
 
-test "an address with a bad number opens the first dam" {
+test "an address with a bad number opens the usual dam" {
   tab = open_tab("/?dam={each("0", "100000", "salmon", "")}")
-  expect tab.value("Dam no.") == "1"
+  expect tab.value("Dam no.") == "6"
 }
 
 test "a bad number builds nothing" {
@@ -24,4 +24,50 @@ test "a bad number builds nothing" {
   tab.type("Dam no.", each("0", "100000", "salmon", ""))
   tab.click("Build")
   expect tab.address() == "/?dam=42"
+}
+
+test "the keys peel, put back and close, but not while a number is being typed" {
+  tab = open_tab("/?dam=1")
+  chosen = css("[role=tab][aria-selected=true]")
+  for key in ["b", "p", "p", "b"] { tab.press(key) }
+  tab.press_in("Dam no.", "p")
+  expect tab.texts(chosen) == ["2. Elevator"]
+  tab.click("Water")
+  tab.press("escape")
+  expect tab.texts(css("h2")) == ["Silver Creek Dam"]
+}
+
+test "a drag that starts on a part pans the picture, and doesn't pick the part" {
+  tab = open_tab("/?dam=1")
+  tab.resize(1440, 900)
+  tab.click("Zoom in")
+  wait(1s)
+  hall = css(".front [data-part='4']")
+  before = tab.bounding_box(hall)
+  tab.point_at(hall, 100.0, 50.0)
+  tab.pointer_down()
+  tab.point_at(hall, 160.0, 50.0)
+  tab.pointer_up()
+  expect tab.bounding_box(hall) != before
+  expect tab.texts(css("h2")) == ["Silver Creek Dam"]
+  wait(1s)
+  tab.click(hall)
+  expect tab.texts(css("h2")) == ["Turbine hall 1"]
+}
+
+test "the page fits a phone, where a finger can pick a part" {
+  tab = open_blank_tab()
+  tab.add_touch_screen()
+  tab.resize(390, 800)
+  tab.visit("/?dam=1")
+  tab.tap(css(".front [data-part='4']"))
+  expect tab.texts(css("h2")) == ["Turbine hall 1"]
+  expect not tab.overflows_horizontally(css("html"))
+}
+
+test "no run of clicks makes the page panic" {
+  set_time_limit(120s)
+  tab = open_tab("/")
+  tab.set_frame_rate(2)
+  tab.run_random_steps(40)
 }

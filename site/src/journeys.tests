@@ -42,7 +42,7 @@ test "a journey that's interrupted on the ladder moves nothing afterward" {
   tab.click("Salmon")
   for _ in 0..3 { tab.click("Next") }
   wait(1s)
-  expect tab.count(css(".traveler")) == 1 and tab.texts(chosen_slice) == ["5. Fish ladder"]
+  expect tab.count(css(".traveler")) == 1 and tab.texts(chosen_slice) == ["5. Ladder"]
 
   tab.click(each("Close", "Salmon", "New dam", "2 Lake by fish ladder"))
   slice = tab.texts(chosen_slice)
@@ -71,4 +71,14 @@ test "another journey starts from its own first stop" {
   tab.click("Next")
   tab.click("Salmon")
   expect tab.texts(css(".steps span, h2")) == ["Stop 1 of 9", "River"]
+}
+
+test "the camera puts the traveler in the middle of a frame that's wider than the picture" {
+  tab = open_slowly()
+  tab.resize(1280, 600)
+  tab.click("Power")
+  wait(4s)
+  (traveler, stage) = (tab.bounding_box(css(".traveler")), tab.bounding_box(css(".stage")))
+  expect (traveler.x + traveler.width / 2.0 - (stage.x + stage.width / 2.0)).abs() < 2.0
+  expect (traveler.y + traveler.height / 2.0 - (stage.y + stage.height / 2.0)).abs() < 2.0
 }

@@ -1,5 +1,6 @@
 // The words beside the picture.
 import icons { Icon }
+import ./hunt { Checklist }
 import ./journeys { JourneyPicker, JourneySteps }
 import ./reader
 import ./rules/caption { Mention, caption_of, name_of }
@@ -14,6 +15,7 @@ pub view Panel() {
     <div class="caption" aria-live="polite" tabindex="-1">
       if reader.picked is some(thing) { <ThingCaption thing={thing}/> } else { <Welcome/> }
     </div>
+    <Checklist/>
     <Index/>
   </aside>
 }

@@ -10,8 +10,13 @@ pub view Peeler() {
   slices = List.filled_by(reader.depth, z => z)
 
   <div class="peeler">
-    <button disabled={reader.front == 0} on.click={reader.peel_to(reader.front - 1)}>
-      <Icon name={icons.undo_2}/>"Put back"
+    <button
+      aria-label="Put back"
+      aria-keyshortcuts="b"
+      disabled={reader.front == 0}
+      on.click={reader.peel_to(reader.front - 1)}
+    >
+      <Icon name={icons.undo_2}/><span class="wide-only">"Put back"</span>
     </button>
     <tabs.Tabs
       id="slices"
@@ -23,11 +28,12 @@ pub view Peeler() {
       view label(z) {
         role = reader.dam.shape.slices.get(z) else return
         <Thumbnail z={z}/>
-        "{z + 1}. {role.title}"
+        <span>"{z + 1}. "<span class="role">"{role.title}"</span></span>
       }
     </tabs.Tabs>
     <button
       class="primary"
+      aria-keyshortcuts="p"
       disabled={reader.front == reader.depth - 1}
       on.click={reader.peel_to(reader.front + 1)}
     >

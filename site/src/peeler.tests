@@ -25,7 +25,7 @@ test "a slice can be chosen and put back, and a new dam starts whole" {
   chosen = css("[role=tab][aria-selected=true]")
   tab.click("7. Turbine")
   tab.click("Put back")
-  expect tab.texts(chosen) == ["6. Ladder bends"]
+  expect tab.texts(chosen) == ["6. Bends"]
   tab.click("New dam")
   expect tab.texts(chosen) == ["1. Turbine"]
 }

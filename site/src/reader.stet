@@ -9,7 +9,8 @@ import ./rules/journey { journey_of }
 import ./rules/plan { Thing }
 import ./rules/route { ids_where, is_at, parts_along, route_of }
 
-const first_seed: Seed = 1
+// This dam has an especially lively front slice.
+const first_seed: Seed = 6
 
 // `at` is a position in `stops`.
 pub data Journey { system: System, stops: List<Thing>, at: Int }

@@ -20,8 +20,8 @@ pub const floors: List<Int> = [2, 6, 10, 14, 18]
 // The main thing in a slice. The fish ladder zigzags between two of them.
 pub table Role | title: Str {
   turbine      | "Turbine"
-  ladder       | "Fish ladder"
-  ladder_bends | "Ladder bends"
+  ladder       | "Ladder"
+  ladder_bends | "Bends"
   elevator     | "Elevator"
   spillway     | "Spillway"
 }

@@ -22,11 +22,14 @@ table pen_for(medium: Medium) -> Pen {
 pub view ConduitRun(dam: Dam, medium: Medium, run: Run) {
   // A thin wire is as easy to tap as the whole cell that it runs in.
   <path class="reach" d={run.line()}/>
+  for i, hole in run.holes key i {
+    <circle cx={hole.point.x} cy={hole.point.y} r="10" fill="transparent" stroke="none"/>
+  }
   match medium {
     :passage => <Gallery run={run}/>
     :ladder => <Flight dam={dam} run={run}/>
     :power_line => <PowerLine from={run.points[0]} to={run.points[run.points.size - 1]}/>
-    :spillway => <Spillway line={run.points} outlet_x={units(dam.shape.shoulder + 3)}/>
+    :spillway => <Spillway line={run.points} outlet_x={units(dam.shape.shoulder + 2)}/>
     else => <Pipe run={run} pen={pen_for(medium)}/>
   }
 }
@@ -111,6 +114,10 @@ view Fittings(from: Point, to: Point) {
 view Spillway(line: [Point], outlet_x: F64) {
   points = line.filter(point => point.x >= outlet_x)
 
+  <path
+    d={swept([points[0].plus(Point(-20.0, -20.0)), points[0].plus(Point(6.0, 6.0))])}
+    fill="#4a4038"
+  />
   <path d={swept(points)} fill="#8fd3ef" stroke="#4c9cc7"/>
   for i, share in [0.35, 0.6, 0.85] key i {
     <path

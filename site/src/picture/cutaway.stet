@@ -19,6 +19,7 @@ pub view Cutaway() {
   <svg
     class="cutaway"
     viewBox="{area.x} {area.y} {area.width} {area.height}"
+    style.--shape={area.width / area.height}
     role="img"
     aria-label="A cutaway of {reader.dam.name}"
   >

@@ -1,4 +1,5 @@
 // Each kind of part, drawn in its own block.
+import ../hunt { Hideout }
 import ../rules/caption { name_of }
 import ../rules/plan { Plan }
 import ./machines
@@ -52,8 +53,9 @@ pub view PartPicture(plan: Plan, id: Int, is_ringed: Bool = false) {
       // Every slice draws its own share of these.
       :lake | :river => {}
     }
-    if part.kind.access != :sealed and part.kind != :elevator {
+    if part.kind.is_room() {
       <text class="nameplate" x={units(part.block.width) / 2.0} y="10.5">{name_of(plan, id)}</text>
+      <Hideout room={id} x={units(part.block.width) - 10.0} y={units(part.block.height) - 2.0}/>
     }
   </g>
 }

@@ -102,6 +102,9 @@ pub fn Medium.becomes(self, next: Medium) -> Bool {
 // Every route that reaches open water ends there, or they'd all be one route.
 pub fn Kind.is_open_water(self) -> Bool { self is :lake | :river }
 
+pub fn Kind.is_room(self) -> Bool { @access != :sealed and self != :elevator }
+
+// Power is never free. It has to come from water.
 claim every kind: Kind { not is_origin(:power, kind) }
 
 // Nobody drinks from a drain, and nothing that's flushed goes straight into the lake or the river.

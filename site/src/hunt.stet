@@ -1,0 +1,95 @@
+// A game of hide and seek: three strays have got into the dam, and each is in a different slice.
+import random
+import ./build/dam { Dam, Seed }
+import ./reader
+
+table Stray | title: Str {
+  cat       | "Cat"
+  duck      | "Duck"
+  frog      | "Frog"
+}
+
+// The seed is kept with each find, so that it's still found on coming back to that dam.
+var finds = Set<(Seed, Stray)>()
+
+live hideouts = hideouts_in(reader.dam)
+
+// Maps each room that has a stray in it to that stray.
+fn hideouts_in(dam: Dam) -> Map<Int, Stray> {
+  var rng = random.new(dam.seed), chosen = Map<Int, Stray>()
+  var rooms = dam.plan.parts_where(part => part.kind.is_room())
+  for stray in Stray.all {
+    room = rng.choice(rooms) else panic("a dam has rooms in every slice")
+    chosen[room] = stray
+    rooms.retain(other => dam.plan.parts[other].block.z != dam.plan.parts[room].block.z)
+  }
+
+  chosen
+}
+
+fn is_found(stray: Stray) -> Bool { @finds.has((reader.dam.seed, stray)) }
+
+// Draws whichever stray is in this room, with its feet at x and y.
+pub view Hideout(room: Int, x: F64, y: F64) {
+  stray = @hideouts.get(room) else return
+
+  <g
+    data-stray={stray.name}
+    transform="translate({x} {y}) scale(0.8)"
+    role="presentation"
+    on.click={
+      event.stop_propagation()
+      @finds.add((reader.dam.seed, stray))
+    }
+  >
+    <circle
+      cy="-7"
+      r="14"
+      fill="transparent"
+      stroke={if is_found(stray) { "#d5503c" } else { "none" }}
+      stroke-width="2.5"
+    />
+    <Portrait stray={stray}/>
+  </g>
+}
+
+pub view Checklist() {
+  <section class="hunt">
+    <h3 role="status">
+      if Stray.all.all(stray => is_found(stray)) {
+        "You found them all!"
+      } else {
+        "Who's hiding? Find and tap them"
+      }
+    </h3>
+    for stray in Stray.all {
+      <span class.found={is_found(stray)}>
+        <svg class="inked" viewBox="-12 -19 24 21" aria-hidden="true">
+          <Portrait stray={stray}/>
+        </svg>
+        if is_found(stray) { "{stray.title} ✓" } else { {stray.title} }
+      </span>
+    }
+  </section>
+}
+
+view Portrait(stray: Stray) {
+  match stray {
+    :cat => {
+      <path d="M4-1Q11-1 9-10" fill="none" stroke="#c9701f" stroke-width="2"/>
+      <path d="M-5 0Q-7-10-1-10T6 0Z" fill="#f0a04b"/>
+      <path d="M-7-17l3.5 2.5h3L3-17V-11Q2-7-2-7T-7-11Z" fill="#f0a04b"/>
+      <path d="M-4-11.5h.1M0-11.5h.1" stroke-width="1.4"/>
+    }
+    :duck => {
+      <path d="M-6-12l-5 1.5L-6-9Z" fill="#f08a2c"/>
+      <path d="M-5-7A4.2 4.2 0 1 1 0-7Q4-6 8-10 10 0 0 0T-5-7Z" fill="#ffdf4f"/>
+      <path d="M-4-11.5h.1M0-4q3 1 4-1" fill="none" stroke-width="1.2"/>
+    }
+    :frog => {
+      <path d="M-10 0Q-11-7-5-6H5Q11-7 10 0Z" fill="#4f9e48"/>
+      <path d="M-5 0Q-8-6-6-10a2.8 2.8 0 1 1 5-1H1a2.8 2.8 0 1 1 5 1Q8-6 5 0Z" fill="#72c463"/>
+      <path d="M-3.8-11.5h.1M3.8-11.5h.1M-3.5-7Q0-4 3.5-7" fill="none" stroke-width="1.2"/>
+    }
+  }
+}

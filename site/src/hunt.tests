@@ -1,0 +1,29 @@
+import test_tabs { css, open_tab, wait }
+
+test "the strays hide in three different slices" {
+  dam = Dam(each(1, 2, 3, 4))
+  expect Set.of(hideouts_in(dam).keys().map(room => dam.plan.parts[room].block.z)).size == 3
+}
+
+test "every stray can be found by peeling, and is found only in its own dam" with test_tabs {
+  tab = open_tab("/?dam=1")
+  var found = 0
+  for z in 0..7 {
+    if z > 0 { tab.click("Peel") }
+    stray = css(".front [data-stray]")
+    if tab.count(stray) == 0 { continue }
+
+    expect not tab.is_visible("You found them all!")
+    tab.click(stray)
+    wait(1s)  // Any sooner, and the second tap would make a double-click, which zooms.
+    tab.click(stray)
+    found += 1
+    expect tab.count(css(".hunt .found")) == found
+  }
+
+  expect tab.texts(css(".hunt span")) == ["Cat ✓", "Duck ✓", "Frog ✓"]
+  tab.click("New dam")
+  expect tab.texts(css(".hunt span")) == ["Cat", "Duck", "Frog"]
+  tab.back()
+  expect tab.is_visible("You found them all!")
+}
