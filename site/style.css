@@ -113,6 +113,10 @@ h1 { margin: 0 auto 0 0; font-size: 1.9rem; font-weight: 700; }
 .hints li { display: flex; align-items: center; gap: 0.6rem; margin: 0; }
 .hints svg { color: var(--primary); }
 
+.legend { display: grid; grid-template-columns: 1fr 1fr; gap: 0.4rem; margin: 1rem 0 0; padding: 0.9rem 0 0; border-top: 1px solid var(--rule); }
+.legend li { display: flex; align-items: center; gap: 0.5rem; margin: 0; line-height: 1.2; }
+.legend svg { flex: none; width: 1.9rem; }
+
 .mention {
   display: flex;
   align-items: center;

@@ -2,6 +2,7 @@
 import icons { Icon }
 import ./hunt { Checklist }
 import ./journeys { JourneyPicker, JourneySteps }
+import ./picture/legend { Legend }
 import ./reader
 import ./rules/caption { Mention, caption_of, name_of }
 import ./rules/grid { cell_centimeters }
@@ -34,6 +35,7 @@ view Welcome() {
     <li><Icon name={icons.layers}/><span><b>"Peel"</b>" a slice to see what's behind."</span></li>
     <li><Icon name={icons.zoom_in}/><span><b>"Pinch or scroll"</b>" to zoom, then drag."</span></li>
   </ul>
+  <Legend dam={dam}/>
 }
 
 view ThingCaption(thing: Thing) {
