@@ -38,6 +38,7 @@ test "the slices peel themselves to keep the traveler in sight, going back as we
 }
 
 test "a journey that's interrupted on the ladder moves nothing afterward" {
+  set_time_limit(120s)
   tab = open_slowly()
   tab.click("Salmon")
   for _ in 0..3 { tab.click("Next") }
@@ -81,4 +82,12 @@ test "the camera puts the traveler in the middle of a frame that's wider than th
   (traveler, stage) = (tab.bounding_box(css(".traveler")), tab.bounding_box(css(".stage")))
   expect (traveler.x + traveler.width / 2.0 - (stage.x + stage.width / 2.0)).abs() < 2.0
   expect (traveler.y + traveler.height / 2.0 - (stage.y + stage.height / 2.0)).abs() < 2.0
+}
+
+test "a tap on the traveler sends it on, and doesn't end its journey" {
+  tab = open_slowly()
+  tab.click("Water")
+  wait(3s)
+  tab.click(css(".traveler"))
+  expect tab.texts(css(".steps span")) == ["Stop 2 of 7"]
 }

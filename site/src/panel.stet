@@ -10,10 +10,16 @@ import ./rules/plan { Thing }
 import ./words { explain, ladder_facts }
 
 pub view Panel() {
+  task start_each_caption_at_its_top {
+    restart on reader.picked
+
+    Window.scroll("caption", 0, 0)
+  }
+
   <aside class="panel">
     <JourneyPicker/>
     if reader.journey is some(journey) { <JourneySteps journey={journey}/> }
-    <div class="caption" aria-live="polite" tabindex="-1">
+    <div id="caption" class="caption" aria-live="polite" tabindex="-1">
       if reader.picked is some(thing) { <ThingCaption thing={thing}/> } else { <Welcome/> }
     </div>
     <Checklist/>

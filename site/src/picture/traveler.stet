@@ -33,7 +33,15 @@ pub view Traveler(journey: Journey) {
     }
   }
 
-  <g class="traveler" transform={move_to(@position.point)}>
+  <g
+    class="traveler tappable"
+    transform={move_to(@position.point)}
+    role="presentation"
+    on.click={
+      event.stop_propagation()
+      reader.move_on(1)
+    }
+  >
     <circle r="14" fill="white" fill-opacity="0.85" stroke={journey.system.color} stroke-width="2"/>
     match journey.system {
       :water => <path d="M0-10Q7-1 7 3a7 6.5 0 0 1-14 0Q-7-1 0-10Z" fill="#35a7e6"/>
