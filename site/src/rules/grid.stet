@@ -10,7 +10,15 @@ pub data Cell { x: Cells, y: Cells, z: Cells }
 
 // Two cells touch if they share a face. An edge or a corner isn't enough for water to pass.
 pub fn Cell.touches(self, other: Cell) -> Bool {
+  claim result == is_one_step(other.x - @x, other.y - @y, other.z - @z)
+
   (@x - other.x).abs() + (@y - other.y).abs() + (@z - other.z).abs() == 1
+}
+
+spec fn is_one_step(x: Int, y: Int, z: Int) -> Bool {
+  ((x == 1 or x == -1) and y == 0 and z == 0)
+    or (x == 0 and (y == 1 or y == -1) and z == 0)
+    or (x == 0 and y == 0 and (z == 1 or z == -1))
 }
 
 pub fn Cell.moved(self, x: Int = 0, y: Int = 0, z: Int = 0) -> Cell {
@@ -26,6 +34,15 @@ pub fn Block.has(self, cell: Cell) -> Bool {
 
 // Whether the cell is just outside the block, and shares a face with it.
 pub fn Block.touches(self, cell: Cell) -> Bool {
+  // That's one step from the block's nearest cell.
+  claim if @width > 0 and @height > 0 and @depth > 0 {
+    result == is_one_step(
+      cell.x - min(max(cell.x, @x), @x + @width - 1),
+      cell.y - min(max(cell.y, @y), @y + @height - 1),
+      cell.z - min(max(cell.z, @z), @z + @depth - 1),
+    )
+  }
+
   gap(cell.x, @x, @width) + gap(cell.y, @y, @height) + gap(cell.z, @z, @depth) == 1
 }
 

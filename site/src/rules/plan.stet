@@ -20,7 +20,9 @@ pub type Plan {
   conduit_cells: Set<Cell> = Set(),
 }
   // Every conduit runs unbroken from a part that gives what it carries to one that takes it.
-  claim every conduit in @conduits { conduit.suits(@parts) and conduit.is_unbroken(@parts) }
+  claim every conduit in @conduits {
+    has_real_ends(conduit, @parts) and has_no_gap(conduit, @parts)
+  }
   // Nothing comes from nowhere. Each supply was laid earlier, so there's no circle of them either.
   claim every i in 0..@conduits.size {
     @conduits[i].starts_at_origin(@parts) or (any j in 0..i { @conduits[j].feeds(@conduits[i]) })
@@ -43,6 +45,20 @@ pub type Plan {
     every cell in conduit.cells() { @conduit_cells.has(cell) }
   }
 
+spec fn has_real_ends(conduit: Conduit, parts: [Part]) -> Bool {
+  source = parts.get(conduit.from) else return false
+  destination = parts.get(conduit.to) else return false
+  conduit.from != conduit.to and can_join(conduit.medium, source.kind, destination.kind)
+}
+
+spec fn has_no_gap(conduit: Conduit, parts: [Part]) -> Bool {
+  first = conduit.path.first() else return false
+  last = conduit.path.last() else return false
+  parts[conduit.from].block.touches(first)
+    and parts[conduit.to].block.touches(last)
+    and (every i in 1..conduit.path.size { conduit.path[i - 1].touches(conduit.path[i]) })
+}
+
 pub fn Plan.new() -> Plan { Plan {} }
 
 // Returns the new part's position.
@@ -57,6 +73,12 @@ pub fn Plan.place(edit self, part: Part) -> ignorable Int {
 }
 
 pub fn Plan.lay(edit self, conduit: Conduit) {
+  // A sound conduit is never refused.
+  claim succeeds
+    == (has_real_ends(conduit, @parts)
+      and has_no_gap(conduit, @parts)
+      and (old self).can_supply(conduit.from, conduit.medium)
+      and (every cell in conduit.cells() { (old self).is_free(cell) }))
   claim if fails { identical(self, old self) } else { @conduits == old @conduits + [conduit] }
   claim @parts == old @parts
 
