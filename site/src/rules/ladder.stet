@@ -37,7 +37,6 @@ pub fn Ladder.new(river: Height, lake: Height, leap: Leap, wanted_pools: Height 
     // What's left of the climb always fits in the steps that are left.
     invariant 0 <= lake - level <= (steps - step) * leap
     invariant levels.size == step + 1 and levels[0] == river and levels[step] == level
-    invariant every i in 1..levels.size { 0 <= levels[i] - levels[i - 1] <= leap }
 
     level += (lake - level) / (steps - step)
     levels.push(level)

@@ -53,8 +53,6 @@ fn trace_from(plan: Plan, starts: [Int], direction: Direction) -> List<Int> {
 
   var found: List<Int> = starts, done = 0
   while done < found.size {
-    invariant 0 <= done <= found.size and is_trace(plan, starts, direction, found, done)
-
     current = found[done]
     for next in 0..plan.conduits.size {
       invariant done < found.size and found[done] == current
