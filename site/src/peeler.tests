@@ -53,3 +53,25 @@ test "as the pools are drawn, no step from the river to the lake is more than a 
 
 // One unit of the picture is ten centimeters, and y runs down.
 fn centimeters(y: Text?) -> F64 { ((y?.to_float() else panic("no height")) * -10.0).round() }
+
+test "each part is drawn at its own cells" {
+  tab = open_tab("/?dam=1")
+  for id, part in Dam(1).plan.parts {
+    block = part.block
+    if block.z != 0 or part.kind is :lake | :river { continue }
+    place = tab.attribute(css(".front [data-part='{id}'] > g"), "transform")
+    expect place == "translate({block.x * 20}.0 -{(block.y + block.height) * 20}.0)"
+  }
+}
+
+test "the thumbnails show a lit route in just the slices that it's in" {
+  tab = open_tab("/?dam=1")
+  tab.click("5. Ladder")
+  entrance = Dam(1).plan.conduits.find_where(conduit => conduit.medium == :fishway)
+  tab.click(css(".front [data-conduit='{entrance else -1}']"))
+
+  // That's the fish entrance and two flights, with one bend behind them.
+  for z, lines in [0, 0, 0, 0, 3, 1, 0] {
+    expect tab.count(css("[role=tab]:nth-of-type({z + 1}) path[fill=none]")) == lines
+  }
+}
