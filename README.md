@@ -36,7 +36,8 @@ these checks refuse no sound conduit in free cells, and that in every plan:
 - No cell belongs to two conduits, two parts or one of each.
 
 If a layout doesn't fit, the builder tries the seed's next one, and it panics after a hundred. That
-it finds one, and that every room gets its gallery and its wire, is only tested.
+it finds one, and that every room gets its gallery and its power, is only tested. The tests try 13
+seeds, and the same checks were once run by hand on all 99,999.
 
 **No step of the ladder is more than a salmon's leap.** It's proved that the ladder's levels begin at
 the river's, end at the lake's, never fall, and never rise by more than the leap. Building a pool at
@@ -45,7 +46,7 @@ each level, next to the one before, is only tested. The leaps are storybook figu
 **Captions name exactly the parts that are connected.** It's proved that a part's two lists have
 just the parts that a conduit joins to it, each on the right side, and that a conduit's have its
 own two ends. It's only tested that no two parts share a name, and that the sentence above the
-lists uses the name of no other kind of part.
+lists names no kind of part that isn't in them.
 
 **A tap lights the whole route.** That's everything upstream and downstream, as far as open water.
 It's proved that each trace goes as far as it can and takes in nothing else. Choosing where the two

@@ -91,3 +91,17 @@ test "a tap on the traveler sends it on, and doesn't end its journey" {
   tab.click(css(".traveler"))
   expect tab.texts(css(".steps span")) == ["Stop 2 of 7"]
 }
+
+test "a reader who wants less motion is taken straight to the end of each stop" {
+  tab = open_slowly()
+  tab.set_reduced_motion(true)
+  tab.click("Salmon")
+  for _ in 0..3 { tab.click("Next") }
+  wait(1s)
+  place = tab.bounding_box(css(".traveler"))
+  wait(1s)
+  expect tab.bounding_box(css(".traveler")) == place
+
+  // The ladder ends at the lake's wall, 160 across, in a slice that's set back by 136.
+  expect (tab.attribute(css(".traveler"), "transform") else "").starts_with("translate(296.0 ")
+}
