@@ -49,8 +49,8 @@ own two ends. It's only tested that no two parts share a name, and that the sent
 lists names no kind of part that isn't in them.
 
 **A tap lights the whole route.** That's everything upstream and downstream, as far as open water.
-It's proved that each trace goes as far as it can and takes in nothing else. Choosing where the two
-traces start, and putting them together, is only tested.
+It's proved that the route of any part or conduit has every conduit that leads to it or on from it,
+however far off, and no other. Its parts are just the ends of those conduits.
 
 All that's drawn is only tested, and so are the journeys and the controls. The tests read back each
 slice's contents, every part's caption in one dam, a lit route and the heights of the pools.
