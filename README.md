@@ -30,7 +30,9 @@ builder only proposes, and the plan checks each part and conduit as it's added. 
 these checks refuse no sound conduit in free cells, and that in every plan:
 
 - Each conduit runs without a gap from a part that gives what it carries to one that takes it. The
-  table in `rules/catalog.stet` says which those are.
+  table in `rules/catalog.stet` says which those are, and it's proved to agree with a second
+  account, in `rules/catalog_claims.stet`. So every tap is fed by the filter, every sink and toilet
+  drains to the sewage works, and no gallery or salmon's way opens into a turbine.
 - Each starts where its system begins, such as the lake or an entrance, or at a part that's already
   supplied. So nothing comes from nowhere, and power has no origin of its own.
 - No cell belongs to two conduits, two parts or one of each.

@@ -1,5 +1,7 @@
 // What a dam is made of: the kinds of part, the kinds of conduit, and which may join which.
 
+part catalog_claims
+
 pub table System | title: Str | color: Literal | glow: Literal {
   water          | "Water"    | "#1f7fc1"      | "#5fd0ff"
   power          | "Power"    | "#d98500"      | "#ffcb2e"
@@ -103,17 +105,3 @@ pub fn Medium.becomes(self, next: Medium) -> Bool {
 pub fn Kind.is_open_water(self) -> Bool { self is :lake | :river }
 
 pub fn Kind.is_room(self) -> Bool { @access != :sealed and self != :elevator }
-
-// Power is never free. It has to come from water.
-claim every kind: Kind { not is_origin(:power, kind) }
-
-// Nobody drinks from a drain, and nothing that's flushed goes straight into the lake or the river.
-claim every medium: Medium {
-  every from: Kind {
-    if medium.system == :water and can_join(medium, from, :canteen) { from == :filter }
-  }
-}
-
-claim every medium: Medium {
-  not can_join(medium, :washroom, :river) and not can_join(medium, :washroom, :lake)
-}
