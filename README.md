@@ -27,7 +27,7 @@ A *conduit* is any pipe, cable or passage. The proofs are about calls that retur
 
 **Every conduit joins a real source to a real destination, and no two things share a cell.** The
 builder only proposes, and the plan checks each part and conduit as it's added. It's proved that
-these checks refuse no sound conduit in free cells, and that in every plan:
+these checks refuse no sound part or conduit in free cells, and that in every plan:
 
 - Each conduit runs without a gap from a part that gives what it carries to one that takes it. The
   table in `rules/catalog.stet` says which those are, and it's proved to agree with a second
@@ -35,7 +35,9 @@ these checks refuse no sound conduit in free cells, and that in every plan:
   drains to the sewage works, and no gallery or salmon's way opens into a turbine.
 - Each starts where its system begins, such as the lake or an entrance, or at a part that's already
   supplied. So nothing comes from nowhere, and power has no origin of its own.
-- No cell belongs to two conduits, two parts or one of each.
+- No cell belongs to two conduits, two parts or one of each, and no conduit has a cell twice.
+- Every part fills a cell. A wide conduit's other cells join on to its path, and are at most two
+  steps from it.
 
 If a layout doesn't fit, the builder tries the seed's next one, and it panics after a hundred. That
 it finds one, and that every room gets its gallery and its power, is only tested. The tests try 13

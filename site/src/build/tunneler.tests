@@ -9,7 +9,10 @@ const goal = Cell { x: 14, y: 3, z: 0 }
 // A wall from the bedrock to the sky stands between the start and the goal.
 fn walled(depth: Int) -> Works {
   var rng = random.new(1), works = Works(Shape(edit rng))
-  works.place(:elevator, Block { x: 12, y: 0, z: 0, width: 1, height: 40, depth })
+  if depth > 0 {
+    works.place(:elevator, Block { x: 12, y: 0, z: 0, width: 1, height: 40, depth })
+  }
+
   works
 }
 

@@ -32,6 +32,8 @@ pub fn Block.has(self, cell: Cell) -> Bool {
   @x <= cell.x < @x + @width and @y <= cell.y < @y + @height and @z <= cell.z < @z + @depth
 }
 
+pub fn Block.is_empty(self) -> Bool { @width <= 0 or @height <= 0 or @depth <= 0 }
+
 // Whether the cell is just outside the block, and shares a face with it.
 pub fn Block.touches(self, cell: Cell) -> Bool {
   // That's one step from the block's nearest cell.
@@ -54,19 +56,46 @@ pub fn Block.with_walls(self) -> Block {
 }
 
 pub fn Block.cells(self) -> List<Cell> {
+  claim every cell: Cell { result.has(cell) == @has(cell) }
+
   var cells = List<Cell>()
   for z in @z..@z + @depth {
+    invariant @is_listed_up_to(cells, z, @y, @x)
+
     for y in @y..@y + @height {
-      for x in @x..@x + @width { cells.push(Cell { x, y, z }) }
+      invariant @is_listed_up_to(cells, z, y, @x)
+
+      for x in @x..@x + @width {
+        invariant @is_listed_up_to(cells, z, y, x)
+
+        cells.push(Cell { x, y, z })
+      }
     }
   }
 
   cells
 }
 
+spec fn Block.is_listed_up_to(self, cells: [Cell], z: Int, y: Int, x: Int) -> Bool {
+  every cell: Cell {
+    cells.has(cell)
+      == (@has(cell)
+        and (cell.z < z or (cell.z == z and (cell.y < y or (cell.y == y and cell.x < x)))))
+  }
+}
+
 pub fn Block.is_clear_of(self, other: Block) -> Bool {
   claim if result {
     every cell: Cell { not (@has(cell) and other.has(cell)) }
+  }
+
+  claim if not (result or @is_empty() or other.is_empty()) {
+    any cell: Cell { @has(cell) and other.has(cell) }
+  }
+
+  spec corner = Cell { x: max(@x, other.x), y: max(@y, other.y), z: max(@z, other.z) }
+  prove if @has(corner) and other.has(corner) {
+    any cell: Cell { @has(cell) and other.has(cell) }
   }
 
   are_apart(@x, @width, other.x, other.width)

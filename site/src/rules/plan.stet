@@ -12,7 +12,7 @@ pub data Conduit { medium: Medium, from: Int, to: Int, path: List<Cell>, margin:
 // Anything that can be tapped, by its position in the plan.
 pub type Thing = part(Int) | conduit(Int)
 
-pub type Refusal = taken | broken | mismatched | unfed
+pub type Refusal = taken | empty | broken | mismatched | unfed | doubled | adrift
 
 pub type Plan {
   pub readonly parts: List<Part> = [],
@@ -23,6 +23,10 @@ pub type Plan {
   claim every conduit in @conduits {
     has_real_ends(conduit, @parts) and has_no_gap(conduit, @parts)
   }
+  // No conduit has a cell twice, or claims one that's away from its path.
+  claim every conduit in @conduits { has_no_repeat(conduit.cells()) and has_snug_margin(conduit) }
+  // Every part fills at least one cell.
+  claim every part in @parts { has_volume(part.block) }
   // Nothing comes from nowhere. Each supply was laid earlier, so there's no circle of them either.
   claim every i in 0..@conduits.size {
     @conduits[i].starts_at_origin(@parts) or (any j in 0..i { @conduits[j].feeds(@conduits[i]) })
@@ -41,8 +45,14 @@ pub type Plan {
       every part in @parts { not part.block.has(cell) }
     }
   }
+  // `conduit_cells` has just the conduits' cells, so it never keeps anything out of a free one.
   claim every conduit in @conduits {
-    every cell in conduit.cells() { @conduit_cells.has(cell) }
+    every cell: Cell {
+      if conduit.fills(cell) { @conduit_cells.has(cell) }
+    }
+  }
+  claim every cell in @conduit_cells {
+    any conduit in @conduits { conduit.fills(cell) }
   }
 
 spec fn has_real_ends(conduit: Conduit, parts: [Part]) -> Bool {
@@ -59,14 +69,47 @@ spec fn has_no_gap(conduit: Conduit, parts: [Part]) -> Bool {
     and (every i in 1..conduit.path.size { conduit.path[i - 1].touches(conduit.path[i]) })
 }
 
+spec fn has_no_repeat(cells: [Cell]) -> Bool {
+  every i in 0..cells.size {
+    every j in 0..i { cells[i] != cells[j] }
+  }
+}
+
+// Each cell of the margin touches the path, or touches another of the margin's that does.
+spec fn has_snug_margin(conduit: Conduit) -> Bool {
+  every cell in conduit.margin {
+    is_beside(cell, conduit.path)
+      or (any inner in conduit.margin { inner.touches(cell) and is_beside(inner, conduit.path) })
+  }
+}
+
+spec fn is_beside(cell: Cell, path: [Cell]) -> Bool {
+  any step in path { step.touches(cell) }
+}
+
+spec fn has_volume(block: Block) -> Bool {
+  block.width >= 1 and block.height >= 1 and block.depth >= 1
+}
+
+spec fn Plan.is_taken(self, cell: Cell) -> Bool {
+  (any part in @parts { part.block.has(cell) })
+    or (any conduit in @conduits { conduit.fills(cell) })
+}
+
+spec fn Conduit.fills(self, cell: Cell) -> Bool { @path.has(cell) or @margin.has(cell) }
+
 pub fn Plan.new() -> Plan { Plan {} }
 
 // Returns the new part's position.
 pub fn Plan.place(edit self, part: Part) -> ignorable Int {
-  claim succeeds == (old self).has_room_for(part.block)
+  // A part that fills some cells is never refused if they're free.
+  claim succeeds
+    == (has_volume(part.block)
+      and (every cell: Cell { not (part.block.has(cell) and (old self).is_taken(cell)) }))
   claim if fails { identical(self, old self) } else { @parts == old @parts + [part] }
   claim if succeeds { result == old @parts.size and @conduits == old @conduits }
 
+  if part.block.is_empty() { fail Refusal.empty }
   if not @has_room_for(part.block) { fail Refusal.taken }
   @parts.push(part)
   @parts.size - 1
@@ -77,8 +120,11 @@ pub fn Plan.lay(edit self, conduit: Conduit) {
   claim succeeds
     == (has_real_ends(conduit, @parts)
       and has_no_gap(conduit, @parts)
-      and (old self).can_supply(conduit.from, conduit.medium)
-      and (every cell in conduit.cells() { (old self).is_free(cell) }))
+      and has_no_repeat(conduit.cells())
+      and has_snug_margin(conduit)
+      and (conduit.starts_at_origin(@parts)
+        or (any supply in old @conduits { supply.feeds(conduit) }))
+      and (every cell in conduit.cells() { not (old self).is_taken(cell) }))
   claim if fails { identical(self, old self) } else { @conduits == old @conduits + [conduit] }
   claim @parts == old @parts
 
@@ -87,18 +133,35 @@ pub fn Plan.lay(edit self, conduit: Conduit) {
   if not conduit.is_unbroken(@parts) { fail Refusal.broken }
   if not @can_supply(conduit.from, conduit.medium) { fail Refusal.unfed }
   if not cells.all(cell => @is_free(cell)) { fail Refusal.taken }
+  if has_repeat(cells) { fail Refusal.doubled }
+  if not conduit.is_snug() { fail Refusal.adrift }
 
   for cell in cells { @conduit_cells.add(cell) }
   @conduits.push(conduit)
 }
 
 pub fn Plan.is_free(self, cell: Cell) -> Bool {
+  claim result == not @is_taken(cell)
+
   not @conduit_cells.has(cell) and not @parts.any(part => part.block.has(cell))
 }
 
 fn Plan.has_room_for(self, block: Block) -> Bool {
+  claim if has_volume(block) and not result {
+    any cell: Cell { block.has(cell) and @is_taken(cell) }
+  }
+
   for cell in @conduit_cells {
-    if block.has(cell) { return false }
+    if block.has(cell) {
+      prove @is_taken(cell)
+      return false
+    }
+  }
+
+  prove every part in @parts {
+    every cell: Cell {
+      if part.block.has(cell) { @is_taken(cell) }
+    }
   }
 
   @parts.all(part => block.is_clear_of(part.block))
@@ -118,9 +181,19 @@ pub fn Plan.first_of(self, kind: Kind) -> Int {
   @parts.find_where(part => part.kind == kind) else panic("the plan has no {kind.name}")
 }
 
-pub fn Conduit.cells(self) -> List<Cell> { @path + @margin }
+pub fn Conduit.cells(self) -> List<Cell> {
+  claim every cell: Cell { result.has(cell) == @fills(cell) }
+  claim result.size == @path.size + @margin.size
+
+  @path + @margin
+}
 
 pub fn Conduit.feeds(self, next: Conduit) -> Bool {
+  // Only a conduit that ends where the next one starts can feed it.
+  claim result
+    == (next.from == @to
+      and (@medium.system == next.medium.system or (@medium, next.medium) is (:penstock, :shaft)))
+
   @to == next.from and @medium.becomes(next.medium)
 }
 
@@ -140,6 +213,23 @@ fn Conduit.is_unbroken(self, parts: [Part]) -> Bool {
   parts[@from].block.touches(@path[0]) and parts[@to].block.touches(@path[@path.size - 1])
 }
 
-fn Conduit.starts_at_origin(self, parts: [Part]) -> Bool {
+fn Conduit.is_snug(self) -> Bool {
+  claim result == has_snug_margin(self)
+
+  inner = @margin.filter(cell => @path.any(step => step.touches(cell)))
+  @margin.all(cell => inner.has(cell) or inner.any(other => other.touches(cell)))
+}
+
+fn has_repeat(cells: [Cell]) -> Bool {
+  claim result == not has_no_repeat(cells)
+
+  for i, cell in cells {
+    if cells[..i].has(cell) { return true }
+  }
+
+  false
+}
+
+spec fn Conduit.starts_at_origin(self, parts: [Part]) -> Bool {
   is_origin(@medium.system, parts[@from].kind)
 }

@@ -42,3 +42,32 @@ test "nothing may take a cell that a part, a conduit or its margin has" {
   expect plan.lay(Conduit { ..below, margin: [at(4, 0)] }) fails Refusal.taken
   plan.lay(below)
 }
+
+test "a conduit may not come back through a cell of its own" {
+  var plan = waterworks()
+  round_a_square = [at(0, 1), at(1, 1), at(1, 2), at(0, 2), at(0, 1), at(1, 1), at(2, 1)]
+  expect plan.lay(inlet(round_a_square)) fails Refusal.doubled
+  expect plan.lay(inlet([at(1, 0), at(1, 1), at(1, 0)])) fails Refusal.doubled
+  expect plan.lay(Conduit { ..inlet([at(1, 0)]), margin: [at(1, 0)] }) fails Refusal.doubled
+  expect plan.lay(Conduit {
+    ..inlet([at(1, 0)]),
+    margin: [at(1, 1), at(1, 1)],
+  }) fails Refusal.doubled
+}
+
+test "a margin is joined to its path, and is at most two cells thick" {
+  var plan = waterworks()
+  short = inlet([at(1, 0)])
+  expect plan.lay(Conduit { ..short, margin: [at(9, 9)] }) fails Refusal.adrift
+  expect plan.lay(Conduit { ..short, margin: [at(1, -1), at(1, 2)] }) fails Refusal.adrift
+  expect plan.lay(Conduit { ..short, margin: [at(1, 1), at(1, 2), at(1, 3)] }) fails Refusal.adrift
+  plan.lay(Conduit { ..short, margin: [at(1, 2), at(1, 1), at(1, -1)] })
+}
+
+test "a part has to fill a cell" {
+  var plan = Plan()
+  block = Block { x: 0, y: 0, z: 0, width: 1, height: 1 }
+  flat =
+    each(Block { ..block, width: 0 }, Block { ..block, height: -1 }, Block { ..block, depth: 0 })
+  expect plan.place(Part { kind: :lake, block: flat }) fails Refusal.empty
+}
