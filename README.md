@@ -43,9 +43,10 @@ If a layout doesn't fit, the builder tries the seed's next one, and it panics af
 it finds one, and that every room gets its gallery and its power, is only tested. The tests try 13
 seeds, and the same checks were once run by hand on all 99,999.
 
-**No step of the ladder is more than a salmon's leap.** It's proved that the ladder's levels begin at
-the river's, end at the lake's, never fall, and never rise by more than the leap. Building a pool at
-each level, next to the one before, is only tested. The leaps are storybook figures.
+**No step of the ladder is more than a salmon's leap.** It's proved of every dam that from its river's
+level, by each of its pools to its lake's level, no step falls, or rises by more than its salmon can
+leap. The first pool is against the counting window, each is beside the one before, the last is at
+the lake's wall, and the plan gives the ladder all their cells. The leaps are storybook figures.
 
 **Captions name exactly the parts that are connected.** It's proved that a part's two lists have
 just the parts that a conduit joins to it, each on the right side, and that a conduit's have its

@@ -6,14 +6,33 @@ import ./fishway { Fishway, add_fishway }
 import ./rooms { add_rooms }
 import ./services { add_services }
 import ./shape { Shape }
-import ./waterworks { add_waterworks }
+import ./waterworks { add_waterworks, has_open_water }
 import ./works { Works }
 
 pub const last_seed = 99_999
 
 pub type Seed = Int where 1 <= it <= last_seed, "Try a whole number from 1 to 99999."
 
-pub data Dam { seed: Seed, name: Text, salmon: Salmon, shape: Shape, plan: Plan, fishway: Fishway }
+pub type Dam {
+  pub readonly seed: Seed,
+  pub readonly name: Text,
+  pub readonly salmon: Salmon,
+  pub readonly shape: Shape,
+  pub readonly plan: Plan,
+  pub readonly fishway: Fishway,
+}
+  // The ladder is made for this dam's own water and salmon, and its pools are those in the plan.
+  claim @fishway.suits(@shape, @salmon.leap)
+  claim @fishway.is_built_in(@plan)
+  claim has_open_water(@plan, @shape)
+
+// From the dam's own river, by each of its pools to its own lake, its salmon can leap every step.
+pub proof fn salmon_can_climb(dam: Dam) {
+  spec pools = dam.fishway.pools
+  spec climb =
+    [Int(dam.shape.river_level)] + pools.map(pool => pool.level) + [Int(dam.shape.lake_level)]
+  claim every i in 1..climb.size { 0 <= climb[i] - climb[i - 1] <= dam.salmon.leap }
+}
 
 const most_attempts = 100
 
@@ -28,6 +47,8 @@ const second_words: List<Text> = [
 
 // A layout that runs out of room, or that the plan refuses, is thrown away for the seed's next one.
 pub fn Dam.new(seed: Seed) -> Dam {
+  claim result.seed == seed
+
   for attempt in 0..most_attempts {
     return attempt_dam(seed, attempt) catch _ { continue }
   }

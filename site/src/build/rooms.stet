@@ -28,6 +28,8 @@ table suits_floor(kind: Kind, floor: Int) -> Bool {
 }
 
 pub fn add_rooms(edit works: Works, edit rng: Rng) {
+  claim works.builds_on(old works)
+
   screen = Block { x: face + 1, y: works.shape.crest - 4, z: 0, width: 3, height: 3 }
   works.place(:fish_screen, screen)
   add_elevator(edit works, face + 3 + rng.below(5), works.shape.slice_of(:elevator), floors[0])

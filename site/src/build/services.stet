@@ -33,6 +33,8 @@ const supplies: List<(Medium, Kind, Kind)> = [
 ]
 
 pub fn add_services(edit works: Works) {
+  claim works.builds_on(old works)
+
   dig_galleries(edit works)
 
   // The back turbine powers the dam itself, which keeps the front one's route simple to read.

@@ -1,11 +1,30 @@
 // The big works, which go in first: open water, the turbines and the spillway.
 import random { Rng }
-import ../rules/grid { Block, Cell }
-import ../rules/plan { Conduit }
-import ./shape { deck, face, row_of, valley_width }
+import ../rules/grid { Block, Cell, cell_centimeters }
+import ../rules/plan { Conduit, Plan }
+import ./shape { Shape, deck, face, row_of, valley_width }
 import ./works { Works, path_through }
 
+// Whether the plan begins with a lake and a river that reach the concrete, at the shape's levels.
+pub spec fn has_open_water(plan: Plan, shape: Shape) -> Bool {
+  [lake, river, ..] = plan.parts else return false
+  lake.kind == :lake
+    and lake.block.x + lake.block.width == face
+    and is_filled_to(lake.block, shape.lake_level)
+    and river.kind == :river
+    and river.block.x == shape.toe
+    and is_filled_to(river.block, shape.river_level)
+}
+
+spec fn is_filled_to(block: Block, level: Int) -> Bool {
+  top = (block.y + block.height) * cell_centimeters
+  top - cell_centimeters <= level < top
+}
+
 pub fn add_waterworks(edit works: Works, edit rng: Rng) {
+  require works.plan.parts.is_empty()
+  claim if succeeds { has_open_water(works.plan, works.shape) }
+
   add_open_water(edit works)
   hall_x = works.shape.toe - 12 - rng.below(3)
   for z, role in copy works.shape.slices {

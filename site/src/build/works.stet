@@ -12,6 +12,13 @@ type Ground = hollow | wall | mass
 
 pub type Works { pub readonly shape: Shape, pub readonly plan: Plan, ground: List<Ground> }
 
+// Whether things have only been added since then.
+pub spec fn Works.builds_on(self, earlier: Works) -> Bool {
+  @shape == earlier.shape
+    and earlier.plan.parts.is_prefix_of(@plan.parts)
+    and earlier.plan.conduits.is_prefix_of(@plan.conduits)
+}
+
 pub fn Works.new(shape: Shape) -> Works {
   whole = Block {
     x: 0,
@@ -28,6 +35,11 @@ pub fn Works.new(shape: Shape) -> Works {
 }
 
 pub fn Works.place(edit self, kind: Kind, block: Block) -> ignorable Int {
+  claim @builds_on(old self) and @plan.conduits == old @plan.conduits
+  claim if succeeds {
+    result == old @plan.parts.size and @plan.parts == old @plan.parts + [Part { kind, block }]
+  }
+
   part = @plan.place(Part { kind, block })
   @mark(block.with_walls().cells(), :wall)
   @mark(block.cells(), :hollow)
@@ -35,6 +47,9 @@ pub fn Works.place(edit self, kind: Kind, block: Block) -> ignorable Int {
 }
 
 pub fn Works.lay(edit self, conduit: Conduit) {
+  claim @builds_on(old self) and @plan.parts == old @plan.parts
+  claim if succeeds { @plan.conduits == old @plan.conduits + [conduit] }
+
   @plan.lay(conduit)
   @mark(conduit.cells(), :hollow)
 }

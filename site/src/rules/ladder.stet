@@ -49,10 +49,19 @@ pub fn Ladder.pool_count(self) -> Int { @levels.size - 2 }
 
 pub fn Ladder.tallest_step(self) -> Int {
   claim result <= @leap
+  claim any i in 1..@levels.size { @levels[i] - @levels[i - 1] == result }
   claim every i in 1..@levels.size { @levels[i] - @levels[i - 1] <= result }
 
   var tallest = 0
-  for i in 1..@levels.size { tallest = max(tallest, @levels[i] - @levels[i - 1]) }
+  for i in 1..@levels.size {
+    invariant if i == 1 {
+      tallest == 0
+    } else {
+      any j in 1..i { @levels[j] - @levels[j - 1] == tallest }
+    }
+
+    tallest = max(tallest, @levels[i] - @levels[i - 1])
+  }
 
   tallest
 }

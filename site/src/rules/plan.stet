@@ -96,7 +96,7 @@ spec fn Plan.is_taken(self, cell: Cell) -> Bool {
     or (any conduit in @conduits { conduit.fills(cell) })
 }
 
-spec fn Conduit.fills(self, cell: Cell) -> Bool { @path.has(cell) or @margin.has(cell) }
+pub spec fn Conduit.fills(self, cell: Cell) -> Bool { @path.has(cell) or @margin.has(cell) }
 
 pub fn Plan.new() -> Plan { Plan {} }
 
