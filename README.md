@@ -50,8 +50,9 @@ the lake's wall, and the plan gives the ladder all their cells. The leaps are st
 
 **Captions name exactly the parts that are connected.** It's proved that a part's two lists have
 just the parts that a conduit joins to it, each on the right side, and that a conduit's have its
-own two ends. It's only tested that no two parts share a name, and that the sentence above the
-lists names no kind of part that isn't in them.
+own two ends. Every line gives the right kind of conduit, no two parts share a name, and the list
+that numbers them in the picture has each of the caption's parts once, and no other. It's only
+tested that the sentence above the lists names no kind of part that isn't in them.
 
 **A tap lights the whole route.** That's everything upstream and downstream, as far as open water.
 It's proved that the route of any part or conduit has every conduit that leads to it or on from it,

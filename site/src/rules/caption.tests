@@ -23,3 +23,9 @@ test "a conduit's caption names its two ends" {
 test "nothing feeds an entrance" {
   expect caption_of(power_station(), :part(7)).fed_by.is_empty()
 }
+
+test "a part that's in both lists has one number in the picture" {
+  fed_by = [Mention { part: 4, medium: :passage }, Mention { part: 2, medium: :wire }]
+  feeds = [Mention { part: 4, medium: :drain }, Mention { part: 0, medium: :passage }]
+  expect Caption { title: "Washroom", fed_by, feeds }.parts() == [4, 2, 0]
+}
