@@ -58,7 +58,12 @@ tested that the sentence above the lists names no kind of part that isn't in the
 It's proved that the route of any part or conduit has every conduit that leads to it or on from it,
 however far off, and no other. Its parts are just the ends of those conduits.
 
-All that's drawn is only tested, and so are the journeys and the controls. The tests read back each
+**A journey gets right through the dam.** It's proved that each conduit on it belongs to its system,
+and joins the stops on either side. Water goes from the lake by a turbine to the river, power from a
+turbine to the town, people from an entrance to a turbine hall, and salmon from the river to the
+lake and back. That every dam has all four journeys is only tested.
+
+All that's drawn is only tested, and so are the controls. The tests read back each
 slice's contents, every part's caption in one dam, a lit route and the heights of the pools.
 
 ## The code

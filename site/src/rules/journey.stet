@@ -5,13 +5,76 @@ import ./route { flows_into, ids_where }
 
 // The stops are a part, a conduit that leaves it, the part that this reaches, and so on.
 pub fn journey_of(plan: Plan, system: System) -> List<Thing> {
+  // The traveler never jumps, and never strays into another system's conduits.
+  claim result.size >= 3 and result.size % 2 == 1
+  claim every i in 0..result.size / 2 {
+    is_leg(plan, system, result[2 * i], result[2 * i + 1], result[2 * i + 2])
+  }
+
+  // It gets right through the dam.
+  spec first = result[0]
+  spec last = result[result.size - 1]
+  claim match system {
+    :water => is_a(plan, first, :lake)
+      and is_a(plan, result[result.size - 3], :turbine)
+      and is_a(plan, last, :river)
+    :power => is_a(plan, first, :turbine) and is_a(plan, last, :town)
+    :people => is_a(plan, first, :entrance) and is_a(plan, last, :turbine_hall)
+    :salmon => is_a(plan, first, :river)
+      and result.size >= 7
+      and is_a(plan, result[result.size - 5], :lake)
+      and is_a(plan, last, :river)
+  }
+
   legs = match system {
     :water => shortest_way(plan, :tailrace, :river)
     :power => shortest_way(plan, :power_line, :town)
     :people => shortest_way(plan, :passage, :turbine_hall)
-    :salmon => shortest_way(plan, :ladder, :lake)
-      + shortest_way(plan, :fish_slide, :fish_screen)
-      + ids_where(plan, id => plan.parts[plan.conduits[id].from].kind == :fish_screen)
+    :salmon => up_and_back(plan)
+  }
+
+  stops_along(plan, legs)
+}
+
+spec fn is_leg(plan: Plan, system: System, from: Thing, by: Thing, to: Thing) -> Bool {
+  :conduit(id) = by else return false
+  conduit = plan.conduits.get(id) else return false
+  conduit.medium.system == system and from == :part(conduit.from) and to == :part(conduit.to)
+}
+
+spec fn is_a(plan: Plan, stop: Thing, kind: Kind) -> Bool {
+  stop is :part(id) and plan.parts.get(id)?.kind == kind
+}
+
+// Whether each of these conduits belongs to the system, and starts where the one before it ends.
+spec fn is_way(plan: Plan, system: System, legs: [Int]) -> Bool {
+  legs.size > 0
+    and (every leg in legs {
+      0 <= leg < plan.conduits.size and plan.conduits[leg].medium.system == system
+    })
+    and (every i in 1..legs.size { plan.conduits[legs[i - 1]].to == plan.conduits[legs[i]].from })
+}
+
+// Whether a way that ends with this medium goes back as far as it should.
+spec fn starts_at_source(plan: Plan, legs: [Int], medium: Medium) -> Bool {
+  source = plan.parts[plan.conduits[legs[0]].from].kind
+  match medium {
+    :inlet | :penstock | :tailrace => source == :lake
+    :shaft | :cable | :power_line => source == :turbine
+    :passage => source == :entrance
+    :fishway | :ladder => source == :river
+    else => true
+  }
+}
+
+spec fn ends_with(plan: Plan, leg: Int, medium: Medium, destination: Kind) -> Bool {
+  plan.conduits[leg].medium == medium and plan.parts[plan.conduits[leg].to].kind == destination
+}
+
+fn stops_along(plan: Plan, legs: [Int]) -> List<Thing> {
+  claim result.size == 2 * legs.size + 1 and result[0] == :part(plan.conduits[legs[0]].from)
+  claim every i in 0..legs.size {
+    result[2 * i + 1] == :conduit(legs[i]) and result[2 * i + 2] == :part(plan.conduits[legs[i]].to)
   }
 
   var stops: List<Thing> = [:part(plan.conduits[legs[0]].from)]
@@ -20,8 +83,26 @@ pub fn journey_of(plan: Plan, system: System) -> List<Thing> {
   stops
 }
 
+// A salmon climbs the ladder, and its young come back down by the fish screen.
+fn up_and_back(plan: Plan) -> List<Int> {
+  climb = shortest_way(plan, :ladder, :lake)
+  to_screen = leg_after(plan, climb[climb.size - 1], :fish_slide, :fish_screen)
+  climb + [to_screen, leg_after(plan, to_screen, :fish_slide, :river)]
+}
+
+fn leg_after(plan: Plan, leg: Int, medium: Medium, destination: Kind) -> Int {
+  plan.conduits.find_where(
+    next => next.from == plan.conduits[leg].to
+      and next.medium == medium
+      and plan.parts[next.to].kind == destination
+  ) else panic("no {medium.name} goes on to a {destination.name}")
+}
+
 // Returns the fewest conduits that start where their system does, and reach this kind of part.
 fn shortest_way(plan: Plan, medium: Medium, destination: Kind) -> List<Int> {
+  claim is_way(plan, medium.system, result) and starts_at_source(plan, result, medium)
+  claim ends_with(plan, result[result.size - 1], medium, destination)
+
   last_legs = ids_where(plan, id => {
     conduit = plan.conduits[id]
     conduit.medium == medium and plan.parts[conduit.to].kind == destination
@@ -33,6 +114,12 @@ fn shortest_way(plan: Plan, medium: Medium, destination: Kind) -> List<Int> {
 
 // The plan lays a conduit's supply before the conduit, so this always ends.
 fn way_to(plan: Plan, leg: Int) -> List<Int> {
+  require 0 <= leg < plan.conduits.size
+  claim is_way(plan, plan.conduits[leg].medium.system, result) and result[result.size - 1] == leg
+  claim starts_at_source(plan, result, plan.conduits[leg].medium)
+  claim terminates
+  decreases leg
+
   system = plan.conduits[leg].medium.system
   for earlier in 0..leg {
     if flows_into(plan, earlier, leg) and plan.conduits[earlier].medium.system == system {

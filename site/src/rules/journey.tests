@@ -1,5 +1,6 @@
 import ../build/dam { Dam }
 import ./caption { caption_of }
+import ./samples { join, part_at, plan_of }
 
 fn titles(plan: Plan, system: System) -> Text {
   journey_of(plan, system).map(stop => caption_of(plan, stop).title).join(", ")
@@ -29,4 +30,22 @@ test "each conduit on a journey joins the stops on either side of it" {
         and stops[i + 1] == :part(plan.conduits[id].to)
     }
   }
+}
+
+test "a salmon goes down just one slide, even if there are two screens" {
+  var plan = plan_of([
+    part_at(:river, 0, 0),
+    part_at(:counting_window, 2, 0),
+    part_at(:lake, 2, 2),
+    part_at(:fish_screen, 0, 2),
+    part_at(:fish_screen, 4, 2),
+    part_at(:river, 4, 4),
+  ])
+  join(edit plan, :fishway, 0, 1)
+  join(edit plan, :ladder, 1, 2)
+  join(edit plan, :fish_slide, 2, 3)
+  join(edit plan, :fish_slide, 2, 4)
+  join(edit plan, :fish_slide, 4, 5)
+  join(edit plan, :fish_slide, 3, 0)
+  expect journey_of(plan, :salmon)[4..] == [:part(2), :conduit(2), :part(3), :conduit(5), :part(0)]
 }
