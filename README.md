@@ -63,6 +63,9 @@ and joins the stops on either side. Water goes from the lake by a turbine to the
 turbine to the town, people from an entrance to a turbine hall, and salmon from the river to the
 lake and back. That every dam has all four journeys is only tested.
 
+**The strays can be found.** It's proved that each of the three is in a room, and no two in one slice.
+That every dam has rooms enough is only tested.
+
 All that's drawn is only tested, and so are the controls. The tests read back each
 slice's contents, every part's caption in one dam, a lit route and the heights of the pools.
 

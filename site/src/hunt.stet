@@ -1,31 +1,12 @@
 // A game of hide and seek: three strays have got into the dam, and each is in a different slice.
-import random
-import ./build/dam { Dam, Seed }
+import ./build/dam { Seed }
 import ./reader
-
-table Stray | title: Str {
-  cat       | "Cat"
-  duck      | "Duck"
-  frog      | "Frog"
-}
+import ./rules/hideouts { Stray, hideouts_in }
 
 // The seed is kept with each find, so that it's still found on coming back to that dam.
 var finds = Set<(Seed, Stray)>()
 
-live hideouts = hideouts_in(reader.dam)
-
-// Maps each room that has a stray in it to that stray.
-fn hideouts_in(dam: Dam) -> Map<Int, Stray> {
-  var rng = random.new(dam.seed), chosen = Map<Int, Stray>()
-  var rooms = dam.plan.parts_where(part => part.kind.is_room())
-  for stray in Stray.all {
-    room = rng.choice(rooms) else panic("a dam has rooms in every slice")
-    chosen[room] = stray
-    rooms.retain(other => dam.plan.parts[other].block.z != dam.plan.parts[room].block.z)
-  }
-
-  chosen
-}
+live hideouts = hideouts_in(reader.dam.plan, reader.dam.seed)
 
 fn is_found(stray: Stray) -> Bool { @finds.has((reader.dam.seed, stray)) }
 

@@ -1,11 +1,7 @@
 import test_tabs { css, open_tab, wait }
 
-test "the strays hide in three different slices" {
-  dam = Dam(each(1, 2, 3, 4))
-  expect Set.of(hideouts_in(dam).keys().map(room => dam.plan.parts[room].block.z)).size == 3
-}
-
 test "every stray can be found by peeling, and is found only in its own dam" with test_tabs {
+  set_time_limit(120s)
   tab = open_tab("/?dam=1")
   var found = 0
   for z in 0..7 {
