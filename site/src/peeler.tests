@@ -43,7 +43,10 @@ test "as the pools are drawn, no step from the river to the lake is more than a 
     pools = dam.fishway.pools.filter(pool => pool.z == z)
     expect tab.count(css(".front [data-pool]")) == pools.size
     for pool in pools {
-      heights.push(centimeters(tab.attribute(css(".front [data-pool='{pool.level}']"), "y")))
+      water = css(".front [data-pool='{pool.level}']")
+      heights.push(centimeters(tab.attribute(water, "y")))
+      expect centimeters(tab.attribute(water, "y")) == F64(pool.level)
+      expect tab.attribute(water, "x")?.to_float() == F64(pool.x * 20)
     }
   }
 

@@ -26,6 +26,51 @@ test "a conduit is drawn through every cell of its path, and through no other" {
   }
 }
 
+test "the ladder is drawn through each pool's water in turn, and only in its own cells" {
+  check_ladder_course(Dam(each(1, 2, 3)))
+}
+
+// The ladder's line runs under the surface, and turns in the middle of a pool, so it needn't cross
+// each cell of the path.
+pub fn check_ladder_course(dam: Dam) {
+  id = dam.plan.conduits.find_where(conduit => conduit.medium == :ladder) else panic("no ladder")
+  (ladder, runs) = (dam.plan.conduits[id], runs_of(dam, id))
+  drawn = runs.flat_map(cells_under)
+  own = Set.of(ladder.cells())
+  expect drawn.all(cell => own.has(cell))
+  for cell in ladder.path {
+    expect dam.fishway.pools.any(pool => pool.z == cell.z and 0 <= cell.x - pool.x < pool_width)
+  }
+
+  // Between the two walls, the line has one point in each pool. A cell is 20 units, or 200 cm.
+  points = runs.flat_map(run => run.points.map(point => Waypoint { point, z: run.z }))
+  expect points.size == dam.fishway.pools.size + 2
+  for i, pool in dam.fishway.pools {
+    at = points[i + 1]
+    expect at.z == pool.z and at.point.x == F64(pool.x * 20 + 20)
+    expect F64(pool.level - pool_depth) < at.point.y * -10.0 < F64(pool.level)
+  }
+}
+
+test "a conduit is drawn from the wall of its source to the wall of its destination" {
+  check_course_ends(Dam(each(1, 2, 3)))
+}
+
+pub fn check_course_ends(dam: Dam) {
+  for id, conduit in dam.plan.conduits {
+    course = course_of(dam, id)
+    expect is_on_wall(course[0], dam.plan.parts[conduit.from].block)
+    expect is_on_wall(course[course.size - 1], dam.plan.parts[conduit.to].block)
+  }
+}
+
+fn is_on_wall(at: Waypoint, block: Block) -> Bool {
+  (x, y) = (at.point.x / cell_size - F64(block.x), -at.point.y / cell_size - F64(block.y))
+  (width, height) = (F64(block.width), F64(block.height))
+  is_within = 0.0 <= x <= width and 0.0 <= y <= height and block.z <= at.z < block.z + block.depth
+  is_within and (x == 0.0 or x == width or y == 0.0 or y == height)
+}
+
 test "where a conduit changes slices, the hole in the nearer one leads back" {
   dam = Dam(1)
   for id in 0..dam.plan.conduits.size {
