@@ -19,6 +19,7 @@ To run it you need Node 22.15 or later, and some tests need Chromium.
     stet run --watch    # serves the page
     stet test
     stet prove
+    slow/every_seed.sh  # inspects every dam, in about 20 minutes on four cores
     stet release        # writes the site to site/dist
 
 ## The rules
@@ -40,8 +41,9 @@ these checks refuse no sound part or conduit in free cells, and that in every pl
   steps from it.
 
 If a layout doesn't fit, the builder tries the seed's next one, and it panics after a hundred. That
-it finds one, and that every room gets its gallery and its power, is only tested. The tests try 13
-seeds, and the same checks were once run by hand on all 99,999.
+it finds one, and that every room gets its gallery and its power, is only tested. The tests inspect
+over 200 dams, with their journeys, hiding places, words and drawn lines. `slow/every_seed.sh` does the
+same for all 99,999, so run it after a change to the builder.
 
 **No step of the ladder is more than a salmon's leap.** It's proved of every dam that from its river's
 level, by each of its pools to its lake's level, no step falls, or rises by more than its salmon can

@@ -1,7 +1,10 @@
 import ./rules/caption { caption_of }
 
 test "no explanation names a part that isn't joined to the thing that it explains" {
-  dam = Dam(each(1, 2, 3))
+  check_explanations(Dam(each(1, 2, 3)))
+}
+
+pub fn check_explanations(dam: Dam) {
   plan = dam.plan
   parts = List.filled_by(plan.parts.size, id => Thing.part(id))
   for thing in parts + List.filled_by(plan.conduits.size, id => Thing.conduit(id)) {

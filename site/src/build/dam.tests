@@ -8,7 +8,10 @@ test "a seed always gives the same dam, and the next seed gives another" {
 }
 
 test "a dam keeps the rules, when they're counted cell by cell" {
-  dam = Dam(each(1, 2, 3, 4, 5, 6, 7, 8, 9, 10, 404, 31_337, last_seed))
+  check_dam(Dam(each(1, 2, 3, 4, 5, 6, 7, 8, 9, 10, 404, 31_337, last_seed)))
+}
+
+pub fn check_dam(dam: Dam) {
   check_no_cell_is_shared(dam.plan)
   check_ends_meet(dam.plan)
   check_ladder(dam)

@@ -19,7 +19,10 @@ fn cells_under(run: Run) -> List<Cell> {
 }
 
 test "a conduit is drawn through every cell of its path, and through no other" {
-  dam = Dam(each(1, 2, 3))
+  check_cells_drawn(Dam(each(1, 2, 3)))
+}
+
+pub fn check_cells_drawn(dam: Dam) {
   for id, conduit in dam.plan.conduits {
     drawn = Set.of(runs_of(dam, id).flat_map(cells_under))
     if conduit.medium != :ladder { expect drawn == Set.of(conduit.path) }
@@ -71,8 +74,9 @@ fn is_on_wall(at: Waypoint, block: Block) -> Bool {
   is_within and (x == 0.0 or x == width or y == 0.0 or y == height)
 }
 
-test "where a conduit changes slices, the hole in the nearer one leads back" {
-  dam = Dam(1)
+test "where a conduit changes slices, the hole in the nearer one leads back" { check_holes(Dam(1)) }
+
+pub fn check_holes(dam: Dam) {
   for id in 0..dam.plan.conduits.size {
     runs = runs_of(dam, id)
     for i in 1..runs.size {

@@ -11,8 +11,9 @@ test "a traveler turns each corner, goes into the next slice, and stops at the e
     == Position { point: Point(34.0, 0.0), z: 1, has_arrived: true }
 }
 
-test "the trip to a part ends in that part's slice" {
-  dam = Dam(1)
+test "the trip to a part ends in that part's slice" { check_trips(Dam(1)) }
+
+pub fn check_trips(dam: Dam) {
   for system in System.all {
     stops = journey_of(dam.plan, system)
     for i, stop in stops {

@@ -6,8 +6,9 @@ fn titles(plan: Plan, system: System) -> Text {
   journey_of(plan, system).map(stop => caption_of(plan, stop).title).join(", ")
 }
 
-test "each journey gets right through the dam" {
-  plan = Dam(each(1, 2, 3, 4)).plan
+test "each journey gets right through the dam" { check_journeys(Dam(each(1, 2, 3, 4)).plan) }
+
+pub fn check_journeys(plan: Plan) {
   expect titles(plan, :water) == "Lake, Inlet, Intake gate 1, Penstock, Turbine 1, Tailrace, River"
   expect titles(plan, :power)
     == "Turbine 1, Drive shaft, Turbine hall 1, Heavy cable, Transformer 1, "
