@@ -1,5 +1,10 @@
-import test_tabs { css, open_tab }
-import ../rules/caption { name_of }
+import test_tabs { BrowserTab, css, open_tab }
+import ../build/dam { last_seed }
+import ../rules/caption { caption_of, name_of }
+import ../rules/catalog { Medium, System }
+import ../rules/journey { journey_of }
+import ../rules/plan { Plan }
+import ../rules/route { route_of }
 
 with test_tabs
 
@@ -51,4 +56,85 @@ test "a route stays lit while slices are peeled, and goes out at a tap on the ro
   expect tab.count(css(".xray")) == 1
   tab.click(css(".front .rock"))
   expect tab.count(css(".xray")) == 0
+}
+
+// The claims stop at the rules' answers. The tests below check that the page shows those answers.
+
+fn check_lit(tab: BrowserTab, route: [Int]) {
+  expect tab.count(css("[data-lit]")) == route.size
+  expect tab.count(css(route.map(id => "[data-lit='{id}']").join(", "))) == route.size
+}
+
+fn check_shown(tab: BrowserTab, plan: Plan, thing: Thing) {
+  caption = caption_of(plan, thing)
+  numbered = caption.parts()
+  var lines: List<Text> = [caption.title]
+  for mention in caption.fed_by + caption.feeds {
+    number = (numbered.find(mention.part) else panic("it has no number")) + 1
+    medium = mention.medium.title.lower_ascii()
+    lines.push("{number} {name_of(plan, mention.part)} by {medium}")
+    expect tab.texts(css("[data-marks='{mention.part}']")) == ["{number}"]
+  }
+
+  expect tab.texts(css("h2, .mention")) == lines
+  expect tab.count(css(".fed-by .mention")) == caption.fed_by.size
+  expect tab.count(css("[data-marks]")) == numbered.size
+  check_lit(tab, route_of(plan, thing))
+}
+
+test "every part shows its own route, caption and numbers" {
+  set_time_limit(120s)
+  plan = Dam(last_seed).plan
+  tab = open_tab("/?dam={last_seed}")
+  for id in 0..plan.parts.size {
+    tab.type("Look up a part", name_of(plan, id))
+    check_shown(tab, plan, :part(id))
+  }
+}
+
+test "a tap on each sort of conduit shows its own route, caption and numbers" {
+  set_time_limit(120s)
+  dam = Dam(1)
+  tab = open_tab("/?dam=1")
+  for medium in Medium.all {
+    id = dam.plan.conduits.find_where(conduit => conduit.medium == medium)
+      else panic("it's missing")
+    z = dam.plan.conduits[id].path[0].z
+    tab.click("{z + 1}. {dam.shape.slices[z].title}")
+    tab.fire_event(css(".front :nth-child(1 of [data-conduit='{id}'])"), "click")
+    check_shown(tab, dam.plan, :conduit(id))
+  }
+}
+
+test "a journey lights its whole way, and whatever else meets the stop that it's at" {
+  set_time_limit(120s)
+  plan = Dam(1).plan
+  system = each(System.all)
+  stops = journey_of(plan, system)
+  tab = open_tab("/?dam=1")
+  tab.click(system.title)
+  for stop in stops {
+    var lit = List<Int>()
+    for id, conduit in plan.conduits {
+      is_at_stop = stop is :part(part) and (conduit.from == part or conduit.to == part)
+      if is_at_stop or stops.has(:conduit(id)) { lit.push(id) }
+    }
+
+    expect tab.texts(css("h2")) == [caption_of(plan, stop).title]
+    check_lit(tab, lit)
+    tab.click(css(".steps .primary"))
+  }
+
+  expect tab.count(css("[data-lit]")) == 0
+}
+
+// The page builds its dam in JavaScript, and the inspection builds one natively.
+test "the page lays its conduits just where the inspected dam has them" {
+  dam = Dam(each(6, 31_337, last_seed))
+  tab = open_tab("/?dam={dam.seed}")
+  tab.type("Look up a part", "Switch room")
+  for id in route_of(dam.plan, :part(dam.plan.first_of(:switch_room))) {
+    expect tab.attribute(css("[data-lit='{id}'] .beam"), "d")
+      == line_through(course_of(dam, id).map(waypoint => waypoint.in_picture()))
+  }
 }
