@@ -1,5 +1,5 @@
 import ../rules/caption { name_of }
-import ../rules/catalog { Kind }
+import ../rules/catalog { Kind, Medium, can_join }
 import ./shape { face }
 
 test "a seed always gives the same dam, and the next seed gives another" {
@@ -16,6 +16,7 @@ pub fn check_dam(dam: Dam) {
   check_ends_meet(dam.plan)
   check_ladder(dam)
   check_everything_is_served(dam.plan)
+  check_no_pipe_is_missing(dam.plan)
   check_conduits_are_buried(dam)
   check_slides_run_downhill(dam.plan)
 }
@@ -58,6 +59,19 @@ fn check_everything_is_served(plan: Plan) {
 
   expect Kind.all.all(kind => plan.parts.any(part => part.kind == kind))
   expect Set.of(List.filled_by(plan.parts.size, id => name_of(plan, id))).size == plan.parts.size
+}
+
+// The plan refuses a wrong pipe, but can't miss one. A washroom has to get its water and its drain.
+fn check_no_pipe_is_missing(plan: Plan) {
+  for medium in Medium.all.filter(medium => medium is not :wire | :passage) {
+    laid = plan.conduits.filter(conduit => conduit.medium == medium)
+    for id, part in plan.parts {
+      expect laid.any(conduit => conduit.to == id)
+        == Kind.all.any(from => can_join(medium, from, part.kind))
+      expect laid.any(conduit => conduit.from == id)
+        == Kind.all.any(to => can_join(medium, part.kind, to))
+    }
+  }
 }
 
 fn check_conduits_are_buried(dam: Dam) {
