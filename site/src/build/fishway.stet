@@ -107,8 +107,6 @@ pub fn add_fishway(edit works: Works, edit rng: Rng, leap: Leap) -> Fishway {
 
   fishway = fit_pools(works, edit rng, leap, room)
   works.lay(conduit_through(fishway.pools, from: window, to: lake))
-  prove spans(fishway.pools, works.plan.parts[window].block)
-  prove takes_up(works.plan.conduits[works.plan.conduits.size - 1], fishway.pools)
   fishway
 }
 
@@ -178,13 +176,11 @@ fn lay_out(ladder: Ladder, start: Block, climbs: [Int], bends: [Int]) -> List<Po
     invariant pools.size == climbs[..flight].sum() + bends[..min(flight, bends.size)].sum()
     invariant x
       == start.x - pool_width * (climbs[..flight].sum() - bends[..min(flight, bends.size)].sum())
-    invariant (flight == 0) == pools.is_empty()
     invariant is_laid_up_to(pools, ladder, start, x, flight < climbs.size)
 
     spec first = pools.size
     spec first_x = x
     for laid in 0..climb {
-      invariant pools.size == first + laid and x == first_x - pool_width * laid
       invariant is_laid_up_to(pools, ladder, start, x, laid == 0)
 
       x -= pool_width

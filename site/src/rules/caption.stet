@@ -113,6 +113,5 @@ pub proof fn names_differ(plan: Plan, first: Int, second: Int) {
 
   spec (a, b) = (plan.parts[first].kind, plan.parts[second].kind)
   titles_differ(a, b)
-  numbers_differ(plan, first, second)
   labels_differ(a.title, number_of(plan, first), b.title, number_of(plan, second))
 }

@@ -63,13 +63,7 @@ pub fn Block.cells(self) -> List<Cell> {
     invariant @is_listed_up_to(cells, z, @y, @x)
 
     for y in @y..@y + @height {
-      invariant @is_listed_up_to(cells, z, y, @x)
-
-      for x in @x..@x + @width {
-        invariant @is_listed_up_to(cells, z, y, x)
-
-        cells.push(Cell { x, y, z })
-      }
+      for x in @x..@x + @width { cells.push(Cell { x, y, z }) }
     }
   }
 

@@ -42,10 +42,7 @@ proof fn found_is_reached(
   claim is_reached(plan, thing, way, found[i])
   decreases i
 
-  if i < starts.size {
-    prove starts.has(found[i])
-    prove is_reached_in(plan, thing, way, found[i], Steps { count: 0 }.count)
-  } else {
+  if i >= starts.size {
     prove every j in 0..i {
       if leads_to(plan, found[j], found[i], way) { is_reached(plan, thing, way, found[i]) }
     } by {
@@ -89,7 +86,5 @@ proof fn reached_is_found(
     } by {
       reached_is_found(plan, thing, way, starts, found, nearer, steps - 1)
     }
-  } else {
-    prove is_reached_in(plan, thing, way, id, steps) == is_reached_in(plan, thing, way, id, 0)
   }
 }
