@@ -19,42 +19,41 @@ To run it you need Node 22.15 or later, and some tests need Chromium.
     stet run --watch    # serves the page
     stet test
     stet prove
-    slow/every_seed.sh  # inspects every dam, in about 20 minutes on four cores
+    slow/every_seed.sh  # inspects every dam, in about half an hour on four cores
     stet release        # writes the site to site/dist
 
 ## The rules
 
-A *conduit* is any pipe, cable or passage. The proofs are about calls that return.
+A *conduit* is any pipe, cable or passage. The proofs are about calls that return, and they stop
+before the picture: all that's drawn is only tested.
 
 **Every conduit joins a real source to a real destination, and no two things share a cell.** The
 builder only proposes, and the plan checks each part and conduit as it's added. It's proved that
 these checks refuse no sound part or conduit in free cells, and that in every plan:
 
-- Each conduit runs without a gap from a part that gives what it carries to one that takes it. The
-  table in `rules/catalog.stet` says which those are, and it's proved to agree with a second
-  account, in `rules/catalog_claims.stet`. So every tap is fed by the filter, every sink and toilet
-  drains to the sewage works, and no gallery or salmon's way opens into a turbine.
+- Each conduit runs without a gap from a part that gives what it carries to one that takes it.
 - Each starts where its system begins, such as the lake or an entrance, or at a part that's already
   supplied. So nothing comes from nowhere, and power has no origin of its own.
 - No cell belongs to two conduits, two parts or one of each, and no conduit has a cell twice.
 - Every part fills a cell. A wide conduit's other cells join on to its path, and are at most two
   steps from it.
 
-If a layout doesn't fit, the builder tries the seed's next one, and it panics after a hundred. That
-it finds one, and that every room gets its gallery and its power, is only tested. The tests inspect
-over 200 dams, with their journeys, hiding places, words and drawn lines. `slow/every_seed.sh` does the
-same for all 99,999, so run it after a change to the builder.
+The tables in `rules/catalog.stet` say what may join what. They're proved to agree with a second
+account in `rules/catalog_claims.stet`, so a change has to be made in both. It's also proved that
+only the filter can feed a tap, that a sink or a toilet can drain only to the sewage works, and that
+no gallery and no salmon's way can lead into a turbine.
 
-**No step of the ladder is more than a salmon's leap.** It's proved of every dam that from its river's
-level, by each of its pools to its lake's level, no step falls, or rises by more than its salmon can
-leap. The first pool is against the counting window, each is beside the one before, the last is at
-the lake's wall, and the plan gives the ladder all their cells. The leaps are storybook figures.
+**No step of the ladder is more than a salmon's leap.** It's proved of every dam that from its
+river's level, by each of its pools to its lake's level, no step falls, or rises by more than its
+salmon can leap. The pools begin at the counting window's wall, each is beside the one before, they
+end at the lake's wall, and the plan gives the ladder all their cells. That the outline has room for
+a whole number of pools is checked on every call. The leaps are storybook figures.
 
 **Captions name exactly the parts that are connected.** It's proved that a part's two lists have
-just the parts that a conduit joins to it, each on the right side, and that a conduit's have its
-own two ends. Every line gives the right kind of conduit, no two parts share a name, and the list
-that numbers them in the picture has each of the caption's parts once, and no other. It's only
-tested that the sentence above the lists names no kind of part that isn't in them.
+just the parts that a conduit joins to it, each on the right side, and that a conduit's have its own
+two ends. Every line gives the right sort of conduit, no two parts share a name, and the list that
+numbers them in the picture has each of the caption's parts once, and no other. It's only tested
+that the sentence above the lists names no kind of part that isn't in them.
 
 **A tap lights the whole route.** That's everything upstream and downstream, as far as open water.
 It's proved that the route of any part or conduit has every conduit that leads to it or on from it,
@@ -63,20 +62,30 @@ however far off, and no other. Its parts are just the ends of those conduits.
 **A journey gets right through the dam.** It's proved that each conduit on it belongs to its system,
 and joins the stops on either side. Water goes from the lake by a turbine to the river, power from a
 turbine to the town, people from an entrance to a turbine hall, and salmon from the river to the
-lake and back. That every dam has all four journeys is only tested.
+lake and back.
 
-**The strays can be found.** It's proved that each of the three is in a room, and no two in one slice.
-That every dam has rooms enough is only tested.
+**The strays hide apart.** It's proved that each of the three is given a room, and no two are in the
+same slice.
 
-All that's drawn is only tested, and so are the controls. The tests read back each
-slice's contents, every part's caption in one dam, a lit route and the heights of the pools.
+### Only tested
+
+**That every seed gives a whole dam.** If a layout doesn't fit, the builder tries the seed's next
+one, and it panics after a hundred. A missing journey panics too, and so do too few rooms to hide
+in. `site/src/inspection.tests` rules those out for 200 seeds. It also checks that no gallery, wire
+or pipe is missing, and that each conduit's line keeps to its own cells. `slow/every_seed.sh` runs
+the same inspection on all 99,999, so run it after a change to the builder or the rules.
+
+**What the page shows, and its controls.** On a few dams, the tests read back each slice's contents,
+the place of each pool, what a journey lights, and the route, caption and numbers of every part and
+each sort of conduit. Dragging, pinching and the wheel are tried only in Chromium.
 
 ## The code
 
 | In site/src | Has |
 |-|-|
-| rules/ | The plan, the ladder's levels, captions, routes and journeys, with the claims |
-| build/ | The builder, which starts in dam.stet |
+| rules/ | The plan, the ladder's levels, captions, routes, journeys and hideouts, with their claims |
+| rules/proofs/ | The lemmas behind some of those |
+| build/ | The builder, which starts in dam.stet, and the claims about a dam's own ladder |
 | picture/ | The SVG, which starts in cutaway.stet |
 | reader.stet, camera.stet | What's being looked at, and from where |
 | The rest | The controls, the panel and its words |
