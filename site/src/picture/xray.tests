@@ -138,3 +138,22 @@ test "the page lays its conduits just where the inspected dam has them" {
       == line_through(course_of(dam, id).map(waypoint => waypoint.in_picture()))
   }
 }
+
+// Whether the lit thing is on top at this point of the picture.
+fn shows_at(tab: BrowserTab, thing: Thing, point: Point) -> Bool {
+  tab.point_at(css(".cutaway"), point.x, point.y)
+  selector = match thing {
+    :part(id) => "[data-part='{id}']"
+    :conduit(id) => "[data-conduit='{id}']"
+  }
+
+  tab.count(css(".xray {selector}:hover")) > 0
+}
+
+test "a washroom isn't hidden by the turbine hall that was peeled away from it" {
+  plan = Dam(6).plan
+  washroom = plan.first_of(:washroom)
+  tab = open_tab("/?dam=6")
+  tab.type("Look up a part", "Washroom 1")
+  expect shows_at(tab, :part(washroom), spot_of(plan.parts[washroom], 0).in_picture())
+}
