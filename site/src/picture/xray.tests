@@ -157,3 +157,44 @@ test "a washroom isn't hidden by the turbine hall that was peeled away from it" 
   tab.type("Look up a part", "Washroom 1")
   expect shows_at(tab, :part(washroom), spot_of(plan.parts[washroom], 0).in_picture())
 }
+
+// Open water is left out, since it's the backdrop to all that meets it.
+test "nothing is painted over the part that's picked" {
+  set_time_limit(120s)
+  dam = Dam(each(1, 6))
+  tab = open_tab("/?dam={dam.seed}")
+  tab.set_reduced_motion(true)
+  for id, part in dam.plan.parts {
+    if part.kind.is_open_water() { continue }
+    tab.type("Look up a part", name_of(dam.plan, id))
+
+    // What stands outdoors doesn't fill its corners.
+    middle = spot_of(part, 0).in_picture()
+    (across, down) = (F64(part.block.width) * 9.0, F64(part.block.height) * 9.0)
+    var points: List<Point> = [middle]
+    if part.kind.is_room() {
+      points.extend([middle.plus(Point(-across, down)), middle.plus(Point(across, -down))])
+    }
+
+    for point in points { expect shows_at(tab, :part(id), point) }
+  }
+}
+
+test "nothing is painted over a conduit that's picked, wherever it changes slices" {
+  set_time_limit(120s)
+  dam = Dam(6)
+  tab = open_tab("/?dam=6")
+  tab.set_reduced_motion(true)
+  for z, role in dam.shape.slices {
+    tab.click("{z + 1}. {role.title}")
+    for id, conduit in dam.plan.conduits {
+      (first, last) = (conduit.path[0], conduit.path[conduit.path.size - 1])
+      if first.z != z or last.z == z { continue }
+      tab.fire_event(css(".front :nth-child(1 of [data-conduit='{id}'])"), "click")
+      course = course_of(dam, id)
+      for at in [1, course.size / 2, course.size - 2] {
+        expect shows_at(tab, :conduit(id), course[at].in_picture())
+      }
+    }
+  }
+}
