@@ -30,13 +30,19 @@ pub view XRay(dam: Dam, picked: Thing) {
     <g class="far" class.crowded={reader.lit_parts.size > crowd}>
       <Lit dam={dam} conduits={far} parts={far_parts}/>
     </g>
-    <Lit dam={dam} conduits={near} parts={near_parts}/>
+    <Lit dam={dam} conduits={near.filter(id => picked != :conduit(id))} parts={reader.mentioned}/>
+    // What's picked comes last, so that nothing from a slice in front of it can hide it.
+    <Lit dam={dam} conduits={own_conduit(picked)} parts={own_part(picked)}/>
     for i, id in reader.mentioned key id { <Marker dam={dam} id={id} number={i + 1}/> }
   </g>
 }
 
 fn own_part(thing: Thing) -> List<Int> {
   if thing is :part(id) { [id] } else { [] }
+}
+
+fn own_conduit(thing: Thing) -> List<Int> {
+  if thing is :conduit(id) { [id] } else { [] }
 }
 
 view Lit(dam: Dam, conduits: [Int], parts: [Int]) {
