@@ -198,3 +198,14 @@ test "nothing is painted over a conduit that's picked, wherever it changes slice
     }
   }
 }
+
+test "two rooms whose corners meet in the picture each show their number" {
+  tab = open_tab("/?dam=1")
+  tab.type("Look up a part", "Water filter")
+  boxes = tab.bounding_boxes(css(".marker circle"))
+  for i, box in boxes {
+    for other in boxes[..i] {
+      expect (box.x - other.x).hypot(box.y - other.y) >= 0.9 * box.width
+    }
+  }
+}
