@@ -1,6 +1,7 @@
 // All the checks that every dam has to pass. slow/every_seed.sh runs them on all 99,999.
 import ./build/dam { Dam, Seed, check_dam }
 import ./picture/course { check_cells_drawn, check_course_ends, check_holes, check_ladder_course }
+import ./picture/markers { check_markers }
 import ./picture/trip { check_trips }
 import ./rules/hideouts { check_hideouts }
 import ./rules/journey { check_journeys }
@@ -17,6 +18,7 @@ pub fn inspect(seed: Seed) {
   check_ladder_course(dam)
   check_course_ends(dam)
   check_holes(dam)
+  check_markers(dam)
 }
 
 test "dams from all through the range pass inspection" { inspect(each(0..200) * 499 + 11) }

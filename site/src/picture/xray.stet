@@ -4,9 +4,10 @@ import ../reader
 import ../rules/plan { Conduit, Thing }
 import ../rules/route { is_at }
 import ./conduits { ConduitRun }
-import ./course { course_of, runs_in, spot_of }
+import ./course { course_of, runs_in }
+import ./markers { Markers }
 import ./parts { PartPicture }
-import ./projection { Point, line_through, move_to, setback, top_left }
+import ./projection { line_through, move_to, setback }
 import ./slab { Backdrop, Lake, River }
 import ./tappable { Tappable }
 import ./wildlife { LakeLife, RiverLife }
@@ -33,7 +34,7 @@ pub view XRay(dam: Dam, picked: Thing) {
     <Lit dam={dam} conduits={near.filter(id => picked != :conduit(id))} parts={reader.mentioned}/>
     // What's picked comes last, so that nothing from a slice in front of it can hide it.
     <Lit dam={dam} conduits={own_conduit(picked)} parts={own_part(picked)}/>
-    for i, id in reader.mentioned key id { <Marker dam={dam} id={id} number={i + 1}/> }
+    <Markers plan={dam.plan} parts={reader.mentioned} front={reader.front}/>
   </g>
 }
 
@@ -107,19 +108,4 @@ view LitRuns(dam: Dam, id: Int, z: Int) {
   for i, run in runs_in(dam, id, z) key i {
     <Tappable thing={:conduit(id)}><ConduitRun dam={dam} medium={medium} run={run}/></Tappable>
   }
-}
-
-// The number that the caption gives this part.
-view Marker(dam: Dam, id: Int, number: Int) {
-  part = dam.plan.parts[id]
-  at: Point = if part.kind.is_open_water() {
-    spot_of(part, reader.front).in_picture()
-  } else {
-    top_left(part.block).plus(setback(F64(part.block.z)))
-  }
-
-  <g class="marker" data-marks={id} transform={move_to(at)}>
-    <circle r="12"/>
-    <text y="5">{number}</text>
-  </g>
 }

@@ -5,6 +5,8 @@ import ../rules/catalog { Medium, System }
 import ../rules/journey { journey_of }
 import ../rules/plan { Plan }
 import ../rules/route { route_of }
+import ./course { spot_of }
+import ./projection { Point }
 
 with test_tabs
 
