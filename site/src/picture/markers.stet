@@ -1,9 +1,12 @@
 // The numbers that show which parts a caption names.
 import ../rules/plan { Part, Plan }
 import ./course { spot_of }
-import ./projection { Point, move_to, setback, top_left }
+import ./projection { Point, move_to, setback, top_left, units }
 
 const radius = 12.0
+
+// Where on a part's edge its number may go, as shares of its width and height.
+const edge_shares = [(0.0, 0.0), (1.0, 0.0), (0.0, 1.0), (0.0, 0.5), (1.0, 0.5), (0.5, 1.0)]
 
 pub view Markers(plan: Plan, parts: [Int], front: Int) {
   places = places_for(plan, parts, front)
@@ -16,12 +19,28 @@ pub view Markers(plan: Plan, parts: [Int], front: Int) {
   }
 }
 
-// Returns where each of these parts has its number.
+// Parts in different slices can line up, so a number moves on if an earlier one is in its way.
 fn places_for(plan: Plan, parts: [Int], front: Int) -> List<Point> {
-  parts.map(id => place_for(plan.parts[id], front))
+  var places = List<Point>()
+  for id in parts {
+    choices = choices_for(plan.parts[id], front)
+    best = choices.min_by(choice => places.count(place => overlap(choice, place)))
+    places.push(best else panic("every part has some places for its number"))
+  }
+
+  places
 }
 
-fn place_for(part: Part, front: Int) -> Point {
-  if part.kind.is_open_water() { return spot_of(part, front).in_picture() }
-  top_left(part.block).plus(setback(F64(part.block.z)))
+// The best comes first.
+fn choices_for(part: Part, front: Int) -> List<Point> {
+  if part.kind.is_open_water() {
+    middle = spot_of(part, front).in_picture()
+    return [0.0, 30.0, -30.0, 60.0, -60.0].map(across => middle.plus(Point(across, 0.0)))
+  }
+
+  origin = top_left(part.block).plus(setback(F64(part.block.z)))
+  (width, height) = (units(part.block.width), units(part.block.height))
+  edge_shares.map(((across, down)) => origin.plus(Point(across * width, down * height)))
 }
+
+fn overlap(a: Point, b: Point) -> Bool { (a.x - b.x).hypot(a.y - b.y) < 2.0 * radius }
