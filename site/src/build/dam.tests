@@ -17,6 +17,7 @@ pub fn check_dam(dam: Dam) {
   check_ladder(dam)
   check_everything_is_served(dam.plan)
   check_no_pipe_is_missing(dam.plan)
+  check_parts_are_in_place(dam)
   check_conduits_are_buried(dam)
   check_slides_run_downhill(dam.plan)
 }
@@ -70,6 +71,19 @@ fn check_no_pipe_is_missing(plan: Plan) {
         == Kind.all.any(from => can_join(medium, from, part.kind))
       expect laid.any(conduit => conduit.from == id)
         == Kind.all.any(to => can_join(medium, part.kind, to))
+    }
+  }
+}
+
+// The plan keeps things apart, but knows nothing of the concrete, and would let a room float.
+fn check_parts_are_in_place(dam: Dam) {
+  for part in dam.plan.parts {
+    cells = part.block.cells()
+    is_outdoors = part.kind is :lake | :river | :town | :entrance | :transformer | :pylon
+    expect cells.all(cell => dam.shape.is_concrete(cell) != is_outdoors)
+    if part.kind is :entrance | :transformer | :pylon {
+      feet = cells.filter(cell => cell.y == part.block.y)
+      expect feet.all(cell => dam.shape.is_concrete(cell.moved(y: -1)))
     }
   }
 }
