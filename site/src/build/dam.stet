@@ -1,13 +1,13 @@
 // Builds a whole dam from a seed.
 import random { Rng }
 import ../rules/ladder { Salmon }
-import ../rules/plan { Plan }
+import ../rules/plan { Plan, Refusal }
 import ./fishway { Fishway, add_fishway }
 import ./rooms { add_rooms }
 import ./services { add_services }
 import ./shape { Shape }
 import ./waterworks { add_waterworks, has_open_water }
-import ./works { Works }
+import ./works { NoRoom, Works }
 
 pub const last_seed = 99_999
 
@@ -45,12 +45,18 @@ const second_words: List<Text> = [
   "Gorge", "Falls", "Canyon", "Rapids", "Narrows", "Bend", "Creek", "Rock",
 ]
 
-// A layout that runs out of room, or that the plan refuses, is thrown away for the seed's next one.
+// A layout that runs out of room is thrown away for the seed's next one. One that the plan refuses
+// is a bug in the builder, which trying again would hide.
 pub fn Dam.new(seed: Seed) -> Dam {
   claim result.seed == seed
 
   for attempt in 0..most_attempts {
-    return attempt_dam(seed, attempt) catch _ { continue }
+    return attempt_dam(seed, attempt) catch e {
+      match e {
+        NoRoom(_) => continue
+        Refusal(why) => panic("the plan refuses a layout of dam {seed} as {why.name}")
+      }
+    }
   }
 
   panic("no layout fits dam {seed}")
