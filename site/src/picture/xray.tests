@@ -67,7 +67,7 @@ fn check_lit(tab: BrowserTab, route: [Int]) {
   expect tab.count(css(route.map(id => "[data-lit='{id}']").join(", "))) == route.size
 }
 
-fn check_shown(tab: BrowserTab, plan: Plan, thing: Thing) {
+pub fn check_shown(tab: BrowserTab, plan: Plan, thing: Thing) {
   caption = caption_of(plan, thing)
   numbered = caption.parts()
   var lines: List<Text> = [caption.title]
