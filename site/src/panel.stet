@@ -70,7 +70,7 @@ view Mentions(mentions: [Mention], if_none: Str) {
     <button
       class="plain mention"
       style.--system={mention.medium.system.color}
-      on.click={reader.go_to(mention.part)}
+      on.click={reader.go_to(:part(mention.part))}
     >
       if reader.mentioned.find(mention.part) is some(at) { <span class="key">{at + 1}</span> }
       " "
@@ -81,18 +81,33 @@ view Mentions(mentions: [Mention], if_none: Str) {
   }
 }
 
-// Like a book's index, this reaches every part without a pointer.
+// Like a book's index, this reaches every part and conduit without a pointer.
 view Index() {
-  plan = reader.dam.plan
-  parts = plan.parts_where(_ => true).sorted_by(id => name_of(plan, id))
-  chosen = if reader.picked is some(:part(id)) { "{id}" } else { "" }
+  live entries =
+    reader.dam.plan.things().sorted_by(thing => (thing is :conduit(_), entry_for(thing)))
+
+  chosen = if reader.picked is some(picked) { @entries.find(picked) } else { none }
 
   <select
     aria-label="Look up a part"
     value={chosen}
-    on.change={if value.to_int() is some(id) { reader.go_to(id) } else { reader.put_down() }}
+    on.change={if value is some(at) { reader.go_to(@entries[at]) } else { reader.put_down() }}
   >
     <option value="">"Look up a part…"</option>
-    for id in parts { <option value="{id}">{name_of(plan, id)}</option> }
+    for at, thing in @entries key at {
+      if at == reader.dam.plan.parts.size { <hr/> }
+      <option value="{at}">{entry_for(thing)}</option>
+    }
   </select>
+}
+
+fn entry_for(thing: Thing) -> Text {
+  plan = reader.dam.plan
+  match thing {
+    :part(id) => name_of(plan, id)
+    :conduit(id) => {
+      conduit = plan.conduits[id]
+      "{conduit.medium.title} from {name_of(plan, conduit.from)} to {name_of(plan, conduit.to)}"
+    }
+  }
 }

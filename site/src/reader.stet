@@ -2,7 +2,7 @@
 import router
 import ./build/dam { Dam, Seed, last_seed }
 import ./camera
-import ./picture/course { spot_of }
+import ./picture/course { halfway_along, spot_of }
 import ./rules/caption { caption_of }
 import ./rules/catalog { System }
 import ./rules/journey { journey_of }
@@ -87,10 +87,14 @@ pub fn put_down() {
   @focus = :whole_dam
 }
 
-// Picks a part that may be out of sight, and uncovers it.
-pub fn go_to(id: Int) {
-  pick(:part(id))
-  spot = spot_of(@dam.plan.parts[id], @front)
+// Picks a thing that may be out of sight, and uncovers it.
+pub fn go_to(thing: Thing) {
+  pick(thing)
+  spot = match thing {
+    :part(id) => spot_of(@dam.plan.parts[id], @front)
+    :conduit(id) => halfway_along(@dam, id)
+  }
+
   peel_to(spot.z)
   camera.pan_to(spot.in_picture())
 }

@@ -6,8 +6,7 @@ test "no explanation names a part that isn't joined to the thing that it explain
 
 pub fn check_explanations(dam: Dam) {
   plan = dam.plan
-  parts = List.filled_by(plan.parts.size, id => Thing.part(id))
-  for thing in parts + List.filled_by(plan.conduits.size, id => Thing.conduit(id)) {
+  for thing in plan.things() {
     caption = caption_of(plan, thing)
     joined = (caption.fed_by + caption.feeds).map(mention => plan.parts[mention.part].kind)
     text = explain(dam, thing).lower_ascii()

@@ -37,6 +37,11 @@ pub fn course_of(dam: Dam, id: Int) -> List<Waypoint> {
   course
 }
 
+pub fn halfway_along(dam: Dam, id: Int) -> Waypoint {
+  course = course_of(dam, id)
+  course[course.size / 2]
+}
+
 pub fn in_pool(pool: Pool) -> Waypoint {
   x = units(pool.x) + units(pool_width) / 2.0
   Waypoint { point: Point(x, level_y(pool.level - pool_depth / 2)), z: pool.z }

@@ -1,6 +1,5 @@
 import ../build/dam { Dam }
 import ../rules/caption { caption_of }
-import ../rules/plan { Thing }
 
 test "each of a caption's numbers is on its own part, and clear of the others" {
   check_markers(Dam(each(1, 2, 3, 6)))
@@ -8,8 +7,7 @@ test "each of a caption's numbers is on its own part, and clear of the others" {
 
 pub fn check_markers(dam: Dam) {
   plan = dam.plan
-  parts = List.filled_by(plan.parts.size, id => Thing.part(id))
-  for thing in parts + List.filled_by(plan.conduits.size, id => Thing.conduit(id)) {
+  for thing in plan.things() {
     named = caption_of(plan, thing).parts()
     for front in 0..dam.shape.slices.size {
       places = places_for(plan, named, front)

@@ -177,6 +177,11 @@ pub fn Plan.parts_where(self, is_wanted: fn(Part) -> Bool) -> List<Int> {
   List.filled_by(@parts.size, id => id).filter(id => is_wanted(@parts[id]))
 }
 
+pub fn Plan.things(self) -> List<Thing> {
+  List.filled_by(@parts.size, id => Thing.part(id))
+    + List.filled_by(@conduits.size, id => Thing.conduit(id))
+}
+
 pub fn Plan.first_of(self, kind: Kind) -> Int {
   @parts.find_where(part => part.kind == kind) else panic("the plan has no {kind.name}")
 }
