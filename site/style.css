@@ -145,8 +145,9 @@ h1 { margin: 0 auto 0 0; font-size: 1.9rem; font-weight: 700; }
 .hunt { display: grid; grid-template-columns: repeat(3, 1fr); column-gap: 0.4rem; padding-top: 0.7rem; border-top: 1px solid var(--rule); }
 .hunt h3 { grid-column: 1 / -1; }
 .hunt span { display: flex; align-items: center; gap: 0.3rem; padding: 0.15rem 0.4rem; border-radius: 0.5rem; white-space: nowrap; }
-.hunt svg { flex: none; width: 1.9rem; }
 .hunt .found { background: #dcefc8; font-weight: 700; }
+.sighting { margin-bottom: 1rem; }
+.panel .portrait { flex: none; width: 1.9rem; height: auto; }
 
 /* Smaller windows */
 

@@ -9,6 +9,7 @@ var finds = Set<(Seed, Stray)>()
 live hideouts = hideouts_in(reader.dam.plan, reader.dam.seed)
 
 fn is_found(stray: Stray) -> Bool { @finds.has((reader.dam.seed, stray)) }
+fn find(stray: Stray) { @finds.add((reader.dam.seed, stray)) }
 
 // Draws whichever stray is in this room, with its feet at x and y.
 pub view Hideout(room: Int, x: F64, y: F64) {
@@ -20,7 +21,7 @@ pub view Hideout(room: Int, x: F64, y: F64) {
     role="presentation"
     on.click={
       event.stop_propagation()
-      @finds.add((reader.dam.seed, stray))
+      find(stray)
     }
   >
     <circle
@@ -34,6 +35,16 @@ pub view Hideout(room: Int, x: F64, y: F64) {
   </g>
 }
 
+// A room's caption has its stray too, where the keyboard can reach it.
+pub view Sighting(room: Int) {
+  stray = @hideouts.get(room) else return
+
+  <button class="sighting" on.click={find(stray)}>
+    <Badge stray={stray}/>
+    if is_found(stray) { "You found the {stray.name}!" } else { "There's the {stray.name}!" }
+  </button>
+}
+
 pub view Checklist() {
   <section class="hunt">
     <h3 role="status">
@@ -45,13 +56,15 @@ pub view Checklist() {
     </h3>
     for stray in Stray.all {
       <span class.found={is_found(stray)}>
-        <svg class="inked" viewBox="-12 -19 24 21" aria-hidden="true">
-          <Portrait stray={stray}/>
-        </svg>
+        <Badge stray={stray}/>
         if is_found(stray) { "{stray.title} ✓" } else { {stray.title} }
       </span>
     }
   </section>
+}
+
+view Badge(stray: Stray) {
+  <svg class="inked portrait" viewBox="-12 -19 24 21" aria-hidden="true"><Portrait stray={stray}/></svg>
 }
 
 view Portrait(stray: Stray) {

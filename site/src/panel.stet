@@ -1,6 +1,6 @@
 // The words beside the picture.
 import icons { Icon }
-import ./hunt { Checklist }
+import ./hunt { Checklist, Sighting }
 import ./journeys { JourneyPicker, JourneySteps }
 import ./picture/legend { Legend }
 import ./reader
@@ -54,6 +54,7 @@ view ThingCaption(thing: Thing) {
     </button>
   </header>
   <p class="facts">{explain(reader.dam, thing)}</p>
+  if thing is :part(id) { <Sighting room={id}/> }
   <section class="fed-by">
     <h3>"What feeds it"</h3>
     <Mentions mentions={caption.fed_by} if_none="Nothing. Its route starts here."/>
