@@ -104,7 +104,7 @@ h1 { margin: 0 auto 0 0; font-size: 1.9rem; font-weight: 700; }
 .journeys svg { width: 1.6rem; height: 1.6rem; }
 .steps { display: flex; align-items: center; justify-content: space-between; }
 
-.caption { flex: 1; min-height: 0; margin: 0 -0.3rem; padding: 0 0.3rem; overflow-y: auto; outline: none; }
+.caption { flex: 1; min-height: 0; margin: 0 -0.3rem; padding: 0 0.3rem; overflow-y: auto; }
 .caption header { display: flex; align-items: center; justify-content: space-between; }
 .caption section { margin-bottom: 1rem; }
 .facts { margin: 0.4rem 0 1rem; font: 1.15rem/1.4 var(--font-heading); }
