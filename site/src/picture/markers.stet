@@ -5,8 +5,8 @@ import ./projection { Point, move_to, setback, top_left, units }
 
 const radius = 12.0
 
-// Where on a part's edge its number may go, as shares of its width and height.
-const edge_shares = [(0.0, 0.0), (1.0, 0.0), (0.0, 1.0), (0.0, 0.5), (1.0, 0.5), (0.5, 1.0)]
+// How far across a part, and how far down it, its number may go.
+const shares = [0.0, 1.0, 0.5, 0.25, 0.75]
 
 pub view Markers(plan: Plan, parts: [Int], front: Int) {
   places = places_for(plan, parts, front)
@@ -40,7 +40,7 @@ fn choices_for(part: Part, front: Int) -> List<Point> {
 
   origin = top_left(part.block).plus(setback(F64(part.block.z)))
   (width, height) = (units(part.block.width), units(part.block.height))
-  edge_shares.map(((across, down)) => origin.plus(Point(across * width, down * height)))
+  shares.flat_map(across => shares.map(down => origin.plus(Point(across * width, down * height))))
 }
 
 fn overlap(a: Point, b: Point) -> Bool { (a.x - b.x).hypot(a.y - b.y) < 2.0 * radius }

@@ -2,7 +2,7 @@ import ../build/dam { Dam }
 import ../rules/caption { caption_of }
 
 test "each of a caption's numbers is on its own part, and clear of the others" {
-  check_markers(Dam(each(1, 2, 3, 6)))
+  check_markers(Dam(each(1, 2, 3, 6, 9135)))
 }
 
 pub fn check_markers(dam: Dam) {
