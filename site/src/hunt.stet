@@ -64,7 +64,9 @@ pub view Checklist() {
 }
 
 view Badge(stray: Stray) {
-  <svg class="inked portrait" viewBox="-12 -19 24 21" aria-hidden="true"><Portrait stray={stray}/></svg>
+  <svg class="inked portrait" viewBox="-12 -19 24 21" aria-hidden="true">
+    <Portrait stray={stray}/>
+  </svg>
 }
 
 view Portrait(stray: Stray) {

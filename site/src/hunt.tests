@@ -23,3 +23,11 @@ test "every stray can be found by peeling, and is found only in its own dam" wit
   tab.back()
   expect tab.is_visible("You found them all!")
 }
+
+test "a stray that was found is still found after a reload" with test_tabs {
+  tab = open_tab("/?dam=6")
+  tab.fire_event(css(".front [data-stray]"), "click")
+  expect tab.texts(css(".hunt span")) == ["Cat", "Duck ✓", "Frog"]
+  tab.reload()
+  expect tab.texts(css(".hunt span")) == ["Cat", "Duck ✓", "Frog"]
+}
