@@ -1,15 +1,24 @@
 // A game of hide and seek: three strays have got into the dam, and each is in a different slice.
+import json { Json }
+import storage
 import ./build/dam { Seed }
 import ./reader
 import ./rules/hideouts { Stray, hideouts_in }
 
 // The seed is kept with each find, so that it's still found on coming back to that dam.
-var finds = Set<(Seed, Stray)>()
+data Find is Json { seed: Seed, stray: Stray }
+
+// They last as long as the tab, so the next child at this computer has the strays to find too.
+live finds = storage.slot("finds", List<Find>(), area: :session)
 
 live hideouts = hideouts_in(reader.dam.plan, reader.dam.seed)
 
-fn is_found(stray: Stray) -> Bool { @finds.has((reader.dam.seed, stray)) }
-fn find(stray: Stray) { @finds.add((reader.dam.seed, stray)) }
+fn is_found(stray: Stray) -> Bool { @finds.value.has(Find { seed: reader.dam.seed, stray }) }
+
+fn find(stray: Stray) {
+  latest = Find { seed: reader.dam.seed, stray }
+  @finds.change(all => if not all.has(latest) { all.push(latest) })
+}
 
 // Draws whichever stray is in this room, with its feet at x and y.
 pub view Hideout(room: Int, x: F64, y: F64) {

@@ -31,3 +31,17 @@ test "a stray that was found is still found after a reload" with test_tabs {
   tab.reload()
   expect tab.texts(css(".hunt span")) == ["Cat", "Duck ✓", "Frog"]
 }
+
+test "a new tab has the strays to find again" with test_tabs {
+  first = open_tab("/?dam=6")
+  first.fire_event(css(".front [data-stray]"), "click")
+  expect first.count(css(".hunt .found")) == 1
+  expect open_tab("/?dam=6").count(css(".hunt .found")) == 0
+}
+
+test "a stray can be found even if the browser won't save that" with test_tabs {
+  tab = open_tab("/?dam=6")
+  tab.set_storage_full(true)
+  tab.fire_event(css(".front [data-stray]"), "click")
+  expect tab.texts(css(".hunt span")) == ["Cat", "Duck ✓", "Frog"]
+}

@@ -1,4 +1,5 @@
 // Where the strays hide.
+import json { Json }
 import random
 import ./plan { Plan }
 
@@ -7,6 +8,8 @@ pub table Stray | title: Str {
   duck          | "Duck"
   frog          | "Frog"
 }
+
+Stray is Json
 
 // Maps each room that has a stray in it to that stray.
 pub fn hideouts_in(plan: Plan, seed: Int) -> Map<Int, Stray> {
