@@ -26,6 +26,13 @@ test "a bad number builds nothing" {
   expect tab.address() == "/?dam=42"
 }
 
+test "a number that's out of range is answered with the range" {
+  tab = open_tab("/?dam=42")
+  tab.type("Dam no.", each("0", "100000", "-3"))
+  tab.click("Build")
+  expect tab.is_visible("Try a whole number from 1 to 99999.")
+}
+
 test "the keys peel, put back and close, but not while a number is being typed" {
   tab = open_tab("/?dam=1")
   chosen = css("[role=tab][aria-selected=true]")
