@@ -33,6 +33,19 @@ h1 { margin: 0 auto 0 0; font-size: 1.9rem; font-weight: 700; }
 
 .seed, .seed label { display: flex; flex-direction: row; align-items: center; gap: 0.5rem; white-space: nowrap; }
 .seed input { width: 5rem; }
+.seed { position: relative; }
+
+.seed .field-error {
+  position: absolute;
+  top: 100%;
+  z-index: 2;
+  margin: 0.3rem 0 0;
+  padding: 0.3rem 0.5rem;
+  border: 1px solid;
+  border-radius: 0.5rem;
+  background: white;
+  white-space: normal;
+}
 
 .stage { grid-area: stage; position: relative; background: linear-gradient(#cde8f4, #eef5ee 55%, var(--paper)); }
 

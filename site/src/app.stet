@@ -1,7 +1,6 @@
 import icons { Icon }
 import widgets/shortcuts
 import widgets/tabs
-import ./build/dam { Seed }
 import ./camera
 import ./panel { Panel }
 import ./peeler { Peeler }
@@ -46,10 +45,8 @@ view Page() at "/" {
 }
 
 view SeedPicker() {
-  var seed: Seed? = reader.dam.seed
-
-  <form class="seed" on.submit={if @seed is some(seed) { reader.visit(seed) }}>
-    <label>"Dam no." <input inputmode="numeric" required value={edit @seed}/></label>
+  <form class="seed" on.submit={reader.visit(form)}>
+    <label>"Dam no." <input name="seed" inputmode="numeric" value={reader.dam.seed}/></label>
     <button>"Build"</button>
   </form>
 }

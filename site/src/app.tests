@@ -26,11 +26,14 @@ test "a bad number builds nothing" {
   expect tab.address() == "/?dam=42"
 }
 
-test "a number that's out of range is answered with the range" {
+test "a number that's out of range is answered with the range, even on a small phone" {
   tab = open_tab("/?dam=42")
+  tab.resize(320, 568)
   tab.type("Dam no.", each("0", "100000", "-3"))
   tab.click("Build")
   expect tab.is_visible("Try a whole number from 1 to 99999.")
+  expect not tab.bounding_box(css(".field-error")).overlaps(tab.bounding_box("Build"))
+  expect not tab.overflows_horizontally(css("html"))
 }
 
 test "the keys peel, put back and close, but not while a number is being typed" {
