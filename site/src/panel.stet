@@ -19,7 +19,14 @@ pub view Panel() {
   <aside class="panel">
     <JourneyPicker/>
     if reader.journey is some(journey) { <JourneySteps journey={journey}/> }
-    <div id="caption" class="caption" role="region" aria-label="Caption" aria-live="polite" tabindex="0">
+    <div
+      id="caption"
+      class="caption"
+      role="region"
+      aria-label="Caption"
+      aria-live="polite"
+      tabindex="0"
+    >
       if reader.picked is some(thing) { <ThingCaption thing={thing}/> } else { <Welcome/> }
     </div>
     <Checklist/>
