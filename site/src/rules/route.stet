@@ -15,6 +15,7 @@ pub fn route_of(plan: Plan, thing: Thing) -> List<Int> {
 
   claim every i in 1..result.size { result[i - 1] < result[i] }
   claim never panics
+  claim terminates
 
   (arriving, leaving) = match thing {
     :part(part) => (
@@ -100,15 +101,24 @@ fn trace_from(plan: Plan, starts: [Int], direction: Direction) -> List<Int> {
 
   var found: List<Int> = starts, done = 0
   while done < found.size {
+    decreases (unfound(plan, found), found.size - done)
+
+    spec unfound_before = unfound(plan, found)
+    spec size_before = found.size
     current = found[done]
     for next in 0..plan.conduits.size {
       invariant done < found.size and found[done] == current
       invariant is_trace(plan, starts, direction, found, done)
+      invariant unfound(plan, found) + found.size <= unfound_before + size_before
+      invariant found.size >= size_before
       invariant every id in 0..next {
         if leads_to(plan, current, id, direction) { found.has(id) }
       }
 
-      if leads_to(plan, current, next, direction) and not found.has(next) { found.push(next) }
+      if leads_to(plan, current, next, direction) and not found.has(next) {
+        proof one_fewer_unfound(plan, found, next)
+        found.push(next)
+      }
     }
 
     done += 1

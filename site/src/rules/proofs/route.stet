@@ -1,5 +1,18 @@
-// Why a finished trace has just the conduits that can be reached from the thing.
+// Why a trace ends, and why it then has just the conduits that can be reached from the thing.
 part of route
+
+// How many conduits a trace doesn't have.
+spec fn unfound(plan: Plan, found: [Int]) -> Int {
+  range_list(0, plan.conduits.size).count(id => not found.has(id))
+}
+
+proof fn one_fewer_unfound(plan: Plan, found: [Int], next: Int) {
+  require 0 <= next < plan.conduits.size and not found.has(next)
+  claim unfound(plan, found + [next]) == unfound(plan, found) - 1
+
+  ids = range_list(0, plan.conduits.size)
+  count_differs_at(ids, next, id => not found.has(id), id => not (found + [next]).has(id))
+}
 
 spec fn is_whole_trace(
   plan: Plan,
