@@ -8,10 +8,11 @@ them. It's HTML and SVG, written in Stet, whose pages are experimental.
 - **Scroll or pinch** to zoom, and drag to pan.
 - **Tap** any part, pipe, cable or gallery to light its whole route through the hidden slices. The
   caption says what feeds it and what it feeds, and each name there leads on. Escape closes it.
-  "Look up a part" reaches every part without a pointer.
+  "Look up a part" reaches all of them without a pointer.
 - **Follow** the water, the power, the people or the salmon, and the page zooms and peels along
   their way, stop by stop.
-- **Find** the cat, the duck and the frog.
+- **Find** the cat, the duck and the frog. Tap one, or press its button in its room's caption. Finds
+  outlast a reload, but not the tab.
 - **New dam** picks another seed, from 1 to 99999. It's in the address, as in `/?dam=42`.
 
 To run it you need Node 22.15 or later, and some tests need Chromium.
@@ -21,6 +22,19 @@ To run it you need Node 22.15 or later, and some tests need Chromium.
     stet prove
     slow/every_seed.sh  # inspects every dam, in about half an hour on four cores
     stet release        # writes the site to site/dist
+
+## Questions for the owner
+
+- **Should water have to run downhill?** The brief doesn't say, so pipes and drains take the
+  cheapest way. In about one dam in nine, the drain of a washroom, canteen or laboratory rises above
+  that room's ceiling, as in dam 10. In under one in a hundred, a water pipe climbs above the lake
+  (289), or a fish slide leaves by the hatchery's roof (261). Forbidding those would give many
+  numbers a different dam, including any that have been shared.
+- **Should the parts that a caption names all show at once?** What's picked is on top, and each
+  number is clear of the others. But lit parts from different slices can still cover each other,
+  until a name is tapped. The other way is to spread the slices apart while a route is lit.
+- **Are the leaps right?** They're storybook figures, from 90 to 130 cm. The proofs take them from
+  the table in `rules/ladder.stet`, and would accept any up to ten meters.
 
 ## The rules
 
@@ -47,7 +61,7 @@ no gallery and no salmon's way can lead into a turbine.
 river's level, by each of its pools to its lake's level, no step falls, or rises by more than its
 salmon can leap. The pools begin at the counting window's wall, each is beside the one before, they
 end at the lake's wall, and the plan gives the ladder all their cells. That the outline has room for
-a whole number of pools is checked on every call. The leaps are storybook figures.
+a whole number of pools is checked on every call.
 
 **Captions name exactly the parts that are connected.** It's proved that a part's two lists have
 just the parts that a conduit joins to it, each on the right side, and that a conduit's have its own
@@ -57,7 +71,8 @@ that the sentence above the lists names no kind of part that isn't in them.
 
 **A tap lights the whole route.** That's everything upstream and downstream, as far as open water.
 It's proved that the route of any part or conduit has every conduit that leads to it or on from it,
-however far off, and no other. Its parts are just the ends of those conduits.
+however far off, and no other. Its parts are just the ends of those conduits, and the search for it
+always ends.
 
 **A journey gets right through the dam.** It's proved that each conduit on it belongs to its system,
 and joins the stops on either side. Water goes from the lake by a turbine to the river, power from a
@@ -70,14 +85,17 @@ same slice.
 ### Only tested
 
 **That every seed gives a whole dam.** If a layout doesn't fit, the builder tries the seed's next
-one, and it panics after a hundred. A missing journey panics too, and so do too few rooms to hide
-in. `site/src/inspection.tests` rules those out for 200 seeds. It also checks that no gallery, wire
-or pipe is missing, and that each conduit's line keeps to its own cells. `slow/every_seed.sh` runs
-the same inspection on all 99,999, so run it after a change to the builder or the rules.
+one, and it panics after a hundred. A layout that the plan refuses panics too, and so do a missing
+journey and too few rooms to hide in. `site/src/inspection.tests` rules those out for 200 seeds. It
+also checks that the rooms and tunnels are inside the concrete, that no gallery, wire or pipe is
+missing, that each conduit's line keeps to its own cells, and that no two of a caption's numbers
+touch. `slow/every_seed.sh` runs the same inspection on all 99,999, so run it after a change to the
+builder, the rules or where the numbers go.
 
 **What the page shows, and its controls.** On a few dams, the tests read back each slice's contents,
 the place of each pool, what a journey lights, and the route, caption and numbers of every part and
-each sort of conduit. Dragging, pinching and the wheel are tried only in Chromium.
+conduit. They check that what's picked is on top, and that the keyboard reaches each stray.
+Dragging, pinching, the wheel and what's on top are tried only in Chromium.
 
 ## The code
 
@@ -90,7 +108,7 @@ each sort of conduit. Dragging, pinching and the wheel are tried only in Chromiu
 | reader.stet, camera.stet | What's being looked at, and from where |
 | The rest | The controls, the panel and its words |
 
-Some tests spell out dam 1. A change to the builder can give that seed another layout.
+Some tests spell out dams 1 and 6. A change to the builder can give those seeds other layouts.
 
 The page uses Stet's look, icons, tabs, shortcuts and extra/zoomable. It leaves out combobox, since
 a child who can't spell "turbine" can still pick it from a plain list; tree_view, since a part can
