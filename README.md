@@ -33,8 +33,6 @@ To run it you need Node 22.15 or later, and some tests need Chromium.
 - **Should the parts that a caption names all show at once?** What's picked is on top, and each
   number is clear of the others. But lit parts from different slices can still cover each other,
   until a name is tapped. The other way is to spread the slices apart while a route is lit.
-- **Are the leaps right?** They're storybook figures, from 90 to 130 cm. The proofs take them from
-  the table in `rules/ladder.stet`, and would accept any up to ten meters.
 
 ## The rules
 
@@ -62,6 +60,9 @@ river's level, by each of its pools to its lake's level, no step falls, or rises
 salmon can leap. The pools begin at the counting window's wall, each is beside the one before, they
 end at the lake's wall, and the plan gives the ladder all their cells. That the outline has room for
 a whole number of pools is checked on every call.
+
+The leaps are proved to be 90 cm for pink salmon, 110 for sockeye, 120 for coho and 130 for Chinook.
+That the page gives those figures is only tested.
 
 **Captions name exactly the parts that are connected.** It's proved that a part's two lists have
 just the parts that a conduit joins to it, each on the right side, and that a conduit's have its own

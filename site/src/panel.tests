@@ -1,5 +1,6 @@
 import test_tabs { css, open_tab }
 import ./build/dam { Dam }
+import ./rules/ladder { Salmon }
 
 with test_tabs
 
@@ -10,6 +11,26 @@ test "the first screen gives the dam's own figures" {
     "It stands 44 meters tall, and hides 3 turbines and a fish ladder. There are 25 pools to climb, "
       + "and the tallest step is 122 cm. The Chinook salmon here can leap 130 cm.",
   ]
+}
+
+// The dam is searched for, so that no change of layout gives a reason to edit these figures.
+test "each salmon's leap is the one that the owner gave" {
+  (salmon, sentence) = each(
+    (Salmon.pink, "The pink salmon here can leap 90 cm."),
+    (Salmon.sockeye, "The sockeye salmon here can leap 110 cm."),
+    (Salmon.coho, "The coho salmon here can leap 120 cm."),
+    (Salmon.chinook, "The Chinook salmon here can leap 130 cm."),
+  )
+  tab = open_tab("/?dam={first_dam_with(salmon)}")
+  expect tab.texts(css(".facts"))[0].ends_with(sentence)
+}
+
+fn first_dam_with(salmon: Salmon) -> Int {
+  for seed in 1..=40 {
+    if Dam(seed).salmon == salmon { return seed }
+  }
+
+  panic("no dam has a ladder for the {salmon.title}")
 }
 
 test "tapping a turbine captions it, and a name in the caption leads on to that part" {

@@ -11,6 +11,10 @@ pub table Salmon | title: Str       | leap: Leap | color: Literal {
   chinook        | "Chinook salmon" | 130        | "#e58358"
 }
 
+// The ladder's claims take a leap from the table, and would hold for any. These are the owner's.
+claim Salmon.pink.leap == 90 and Salmon.sockeye.leap == 110
+claim Salmon.coho.leap == 120 and Salmon.chinook.leap == 130
+
 // `levels` has the river's surface, then each pool's, and then the lake's.
 pub type Ladder { pub readonly levels: List<Height>, pub readonly leap: Leap }
   claim @levels.size >= 2
