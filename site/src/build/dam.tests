@@ -1,5 +1,8 @@
 import ../rules/caption { name_of }
 import ../rules/catalog { Kind, Medium, can_join }
+import ../rules/grid { Block }
+import ../rules/journey { check_journeys }
+import ../rules/plan { Conduit }
 import ./shape { face }
 
 test "a seed always gives the same dam, and the next seed gives another" {
@@ -10,6 +13,65 @@ test "a seed always gives the same dam, and the next seed gives another" {
 test "a dam keeps the rules, when they're counted cell by cell" {
   check_dam(Dam(each(1, 2, 3, 4, 5, 6, 7, 8, 9, 10, 404, 31_337, last_seed)))
 }
+
+test "dam 10's sinks and toilets drain down into the sewage works" {
+  plan = Dam(10).plan
+  drains = arriving_at(plan, :sewage_tank, :drain)
+  expect drains.map(drain => name_of(plan, drain.from)).sorted()
+    == ["Canteen", "Laboratory", "Washroom 1", "Washroom 2"]
+  for drain in drains {
+    expect drain.path[0].y <= plan.parts[drain.from].block.y and never_rises(drain)
+    expect last_row(drain) >= plan.parts[drain.to].block.y
+  }
+}
+
+test "dam 6's drip galleries and sewage works drain down to the pumps, which drain to the river" {
+  plan = Dam(6).plan
+  drains = arriving_at(plan, :pump_room, :drain)
+  expect drains.map(drain => drain.from).sorted()
+    == plan.parts_where(part => part.kind is :seep_gallery | :sewage_tank)
+  for drain in drains {
+    expect drain.path[0].y <= plan.parts[drain.from].block.y and never_rises(drain)
+  }
+
+  expect arriving_at(plan, :river, :drain).map(drain => name_of(plan, drain.from)) == ["Pump room"]
+}
+
+test "dam 289's water pipes stay below the top of the lake, and still reach every tap" {
+  plan = Dam(289).plan
+  pipes = plan.conduits.filter(conduit => conduit.medium == :water_pipe)
+  lake = plan.parts[plan.first_of(:lake)].block
+  for pipe in pipes { expect pipe.cells().all(cell => cell.y <= top_row(lake)) }
+
+  filtered = pipes.filter(pipe => pipe.from == plan.first_of(:filter))
+  expect filtered.map(pipe => name_of(plan, pipe.to)).sorted()
+    == ["Canteen", "Laboratory", "Washroom 1", "Washroom 2"]
+}
+
+test "young salmon leave by no roof, and are let out at the top of the river" {
+  plan = Dam(each(261, 4242)).plan
+  slides = arriving_at(plan, :river, :fish_slide)
+  expect slides.map(slide => name_of(plan, slide.from)).sorted() == ["Fish screen", "Hatchery"]
+  for slide in slides {
+    expect slide.path[0].y <= top_row(plan.parts[slide.from].block)
+    expect last_row(slide) == top_row(plan.parts[slide.to].block)
+  }
+
+  check_journeys(plan)
+}
+
+fn arriving_at(plan: Plan, kind: Kind, medium: Medium) -> List<Conduit> {
+  plan.conduits.filter(conduit => conduit.medium == medium and plan.parts[conduit.to].kind == kind)
+}
+
+fn never_rises(conduit: Conduit) -> Bool {
+  rows = conduit.path.map(cell => cell.y)
+  rows.reversed() == rows.sorted()
+}
+
+fn last_row(conduit: Conduit) -> Int { conduit.path[conduit.path.size - 1].y }
+
+fn top_row(block: Block) -> Int { block.y + block.height - 1 }
 
 pub fn check_dam(dam: Dam) {
   check_no_cell_is_shared(dam.plan)
