@@ -1,6 +1,8 @@
 // All the checks that every dam has to pass. slow/every_seed.sh runs them on all 99,999.
 import ./build/dam { Dam, Seed, check_dam }
-import ./picture/course { check_cells_drawn, check_course_ends, check_holes, check_ladder_course }
+import ./picture/course {
+  check_cells_drawn, check_course_ends, check_holes, check_ladder_course, check_water_drawn,
+}
 import ./picture/markers { check_markers }
 import ./picture/trip { check_trips }
 import ./rules/hideouts { check_hideouts }
@@ -18,6 +20,7 @@ pub fn inspect(seed: Seed) {
   check_ladder_course(dam)
   check_course_ends(dam)
   check_holes(dam)
+  check_water_drawn(dam)
   check_markers(dam)
 }
 

@@ -85,3 +85,25 @@ pub fn check_holes(dam: Dam) {
     }
   }
 }
+
+test "no water is drawn climbing, unless the lake or the pumps push it" {
+  check_water_drawn(Dam(each(6, 10, 261, 289, 4242)))
+}
+
+pub fn check_water_drawn(dam: Dam) {
+  for id, conduit in dam.plan.conduits {
+    (from, to) = (dam.plan.parts[conduit.from].kind, dam.plan.parts[conduit.to].kind)
+    if conduit.medium.system is :power | :people or from == :pump_room { continue }
+
+    // These are in centimeters. The pumps draw water up the last stretch to their wall.
+    var heights = course_of(dam, id).map(waypoint => waypoint.point.y * -10.0)
+    if to == :pump_room { heights.pop() }
+
+    // A salmon on its way up swims against the water.
+    if conduit.medium is :fishway | :ladder { heights.reverse() }
+
+    expect heights.all(height => height <= F64(dam.shape.lake_level))
+    if conduit.medium == :water_pipe { continue }
+    for i in 1..heights.size { expect heights[i] <= heights[i - 1] }
+  }
+}

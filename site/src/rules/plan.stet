@@ -1,6 +1,7 @@
 // The plan of a dam: its parts, and the conduits between them. The builder only proposes. Nothing
 // gets into a Plan except through `place` and `lay`, which refuse whatever would break its rules.
 import ./catalog { Kind, Medium, can_join, is_origin }
+import ./flow { obeys_gravity }
 import ./grid { Block, Cell }
 
 pub data Part { kind: Kind, block: Block }
@@ -25,6 +26,8 @@ pub type Plan {
   }
   // No conduit has a cell twice, or claims one that's away from its path.
   claim every conduit in @conduits { has_no_repeat(conduit.cells()) and has_snug_margin(conduit) }
+  // No water climbs unless it's pushed.
+  claim every conduit in @conduits { obeys_gravity(conduit, @parts) }
   // Every part fills at least one cell.
   claim every part in @parts { has_volume(part.block) }
   // Nothing comes from nowhere. Each supply was laid earlier, so there's no circle of them either.

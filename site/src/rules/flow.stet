@@ -1,0 +1,25 @@
+// Which way water may run. It climbs only where the lake or the pump room pushes it.
+import ./grid { Block, Cell }
+import ./plan { Conduit, Part }
+
+// The ends are judged by their rows alone, so front and back walls count as any other.
+pub spec fn obeys_gravity(conduit: Conduit, parts: [Part]) -> Bool {
+  (from, to) = (parts[conduit.from], parts[conduit.to])
+  (first, last) = (conduit.path[0], conduit.path[conduit.path.size - 1])
+  falls = every i in 1..conduit.path.size { conduit.path[i].y <= conduit.path[i - 1].y }
+  pours = falls and not is_over(first, from.block) and not is_under(last, to.block)
+
+  match conduit.medium {
+    :drain if from.kind == :pump_room => true
+    :drain =>
+      first.y <= from.block.y and falls and (to.kind == :pump_room or not is_under(last, to.block))
+    :water_pipe => parts.first_where(part => part.kind == :lake) is some(lake)
+      and (every cell in conduit.cells() { not is_over(cell, lake.block) })
+    :fish_slide if to.kind == :river => pours and last.y == to.block.y + to.block.height - 1
+    :fish_slide | :tailrace | :spillway => pours
+    else => true
+  }
+}
+
+spec fn is_over(cell: Cell, block: Block) -> Bool { cell.y >= block.y + block.height }
+spec fn is_under(cell: Cell, block: Block) -> Bool { cell.y < block.y }
