@@ -1,4 +1,4 @@
-import test_tabs { css, open_tab, wait }
+import test_tabs { BrowserTab, css, open_tab, wait }
 
 test "every stray can be found by peeling, and is found only in its own dam" with test_tabs {
   set_time_limit(120s)
@@ -24,8 +24,14 @@ test "every stray can be found by peeling, and is found only in its own dam" wit
   expect tab.is_visible("You found them all!")
 }
 
-test "a stray that was found is still found after a reload" with test_tabs {
+fn open_at_the_duck() -> BrowserTab {
   tab = open_tab("/?dam=6")
+  tab.click("4. Bends")
+  tab
+}
+
+test "a stray that was found is still found after a reload" with test_tabs {
+  tab = open_at_the_duck()
   tab.fire_event(css(".front [data-stray]"), "click")
   expect tab.texts(css(".hunt span")) == ["Cat", "Duck ✓", "Frog"]
   tab.reload()
@@ -33,14 +39,14 @@ test "a stray that was found is still found after a reload" with test_tabs {
 }
 
 test "a new tab has the strays to find again" with test_tabs {
-  first = open_tab("/?dam=6")
+  first = open_at_the_duck()
   first.fire_event(css(".front [data-stray]"), "click")
   expect first.count(css(".hunt .found")) == 1
   expect open_tab("/?dam=6").count(css(".hunt .found")) == 0
 }
 
 test "a stray can be found even if the browser won't save that" with test_tabs {
-  tab = open_tab("/?dam=6")
+  tab = open_at_the_duck()
   tab.set_storage_full(true)
   tab.fire_event(css(".front [data-stray]"), "click")
   expect tab.texts(css(".hunt span")) == ["Cat", "Duck ✓", "Frog"]

@@ -14,7 +14,7 @@ test "a drain can be picked without a pointer" {
 
 test "the duck can be found without a pointer" {
   tab = open_tab("/?dam=6")
-  tab.type("Look up a part", "Drip gallery 3")
+  tab.type("Look up a part", "Workshop 2")
   tab.press_in("There's the duck!", "enter")
   expect tab.texts(css(".hunt span")) == ["Cat", "Duck ✓", "Frog"]
 }

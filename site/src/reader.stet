@@ -9,7 +9,7 @@ import ./rules/journey { journey_of }
 import ./rules/plan { Thing }
 import ./rules/route { ids_where, is_at, parts_along, route_of }
 
-// This dam has an especially lively front slice.
+// This dam opens if the address names none.
 const first_seed: Seed = 6
 
 // `at` is a position in `stops`.

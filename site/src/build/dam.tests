@@ -14,6 +14,13 @@ test "a dam keeps the rules, when they're counted cell by cell" {
   check_dam(Dam(each(1, 2, 3, 4, 5, 6, 7, 8, 9, 10, 404, 31_337, last_seed)))
 }
 
+// A layout that doesn't fit is dropped without a word, so a size of dam could die out unnoticed.
+test "dams of six and of seven slices are both common" {
+  set_time_limit(120s)
+  depths = List.filled_by(40, i => Dam(i + 1).shape.slices.size)
+  expect depths.count(depth => depth == 6) >= 10 and depths.count(depth => depth == 7) >= 10
+}
+
 test "dam 10's sinks and toilets drain down into the sewage works" {
   plan = Dam(10).plan
   drains = arriving_at(plan, :sewage_tank, :drain)

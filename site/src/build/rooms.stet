@@ -21,10 +21,14 @@ const spare_rooms: List<Kind> = [
 ]
 
 // Whatever collects drains is at the bottom, and whatever drains into it is higher up.
-table suits_floor(kind: Kind, floor: Int) -> Bool {
-  :pump_room or :sewage_tank or :seep_gallery | _ => floor == floors[0]
-  :canteen or :washroom or :laboratory or :hatchery or :control_room | _ => floor > floors[0]
-  _ | _ => true
+fn floors_for(kind: Kind) -> List<Int> {
+  match kind {
+    // The drains that end here can't climb over each other, so they're given a row to pass under.
+    :pump_room => [floors[0] - 1]
+    :sewage_tank | :seep_gallery => [floors[0]]
+    :canteen | :washroom | :laboratory | :hatchery | :control_room => floors[1..]
+    else => floors
+  }
 }
 
 pub fn add_rooms(edit works: Works, edit rng: Rng) {
@@ -65,7 +69,7 @@ fn add_room(edit works: Works, edit rng: Rng, kind: Kind) {
   })
 
   for z in slices {
-    spots = spots_for(works, z, room_width, room_height).filter(spot => suits_floor(kind, spot.y))
+    spots = spots_for(works, kind, z, room_width, room_height)
     if rng.choice(spots) is some(spot) {
       works.place(kind, spot)
       return
@@ -76,14 +80,14 @@ fn add_room(edit works: Works, edit rng: Rng, kind: Kind) {
 }
 
 fn add_fuse_box(edit works: Works, edit rng: Rng, z: Int) {
-  spot = rng.choice(spots_for(works, z, 3, 3)) else fail NoRoom {}
+  spot = rng.choice(spots_for(works, :fuse_box, z, 3, 3)) else fail NoRoom {}
   works.place(:fuse_box, spot)
 }
 
-// Returns each place on a floor that has solid concrete all round it.
-fn spots_for(works: Works, z: Int, width: Int, height: Int) -> List<Block> {
+// Returns each place on this kind's floors that has solid concrete all round it.
+fn spots_for(works: Works, kind: Kind, z: Int, width: Int, height: Int) -> List<Block> {
   var spots = List<Block>()
-  for y in floors {
+  for y in floors_for(kind) {
     for x in face + 2..works.shape.toe - width {
       spot = Block { x, y, z, width, height }
       if spot.with_walls().cells().all(cell => works.is_solid(cell)) { spots.push(spot) }

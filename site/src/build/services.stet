@@ -1,20 +1,22 @@
 // Joins the parts up. Galleries go first, since they can only meet a room at its doors.
 import ../rules/catalog { Kind, Medium }
+import ../rules/flow { can_enter, can_leave, ceiling_for, may_climb }
 import ../rules/grid { Block, Cell }
 import ../rules/plan { Conduit, Part }
 import ./shape { deck, floors, valley_width }
-import ./tunneler { Prices, dig }
+import ./tunneler { Limits, Prices, dig }
 import ./works { NoRoom, Works, path_through }
 
 // People would rather walk than climb. Pipes and wires stay in one slice if they can, to be seen.
 table prices_for(medium: Medium) -> Prices {
-  :passage    => Prices { along: 2, up: 5, back: 9, turn: 4 }
-  :fish_slide => Prices { along: 2, up: 2, back: 12, turn: 5, may_climb: false }
-  else        => Prices { along: 2, up: 2, back: 12, turn: 5 }
+  :passage => Prices { along: 2, up: 5, back: 9, turn: 4 }
+  else     => Prices { along: 2, up: 2, back: 12, turn: 5 }
 }
 
-// Every part of the first kind is joined to every part of the second. Supplies come first.
+// Every part of the first kind is joined to every part of the second. Supplies come first, and so
+// do the drip galleries' drains, which have only the bottom three rows to run in.
 const supplies: List<(Medium, Kind, Kind)> = [
+  (:drain, :seep_gallery, :pump_room),
   (:fish_slide, :lake, :fish_screen),
   (:cable, :transformer, :pylon),
   (:fish_slide, :fish_screen, :river),
@@ -28,7 +30,6 @@ const supplies: List<(Medium, Kind, Kind)> = [
   (:drain, :washroom, :sewage_tank),
   (:drain, :laboratory, :sewage_tank),
   (:drain, :sewage_tank, :pump_room),
-  (:drain, :seep_gallery, :pump_room),
   (:drain, :pump_room, :river),
 ]
 
@@ -105,21 +106,31 @@ fn connect(edit works: Works, medium: Medium, from: Int, to: Int) {
 
 // Returns the cheapest conduit from any of the sources to any of the destinations.
 fn nearest_link(works: Works, medium: Medium, sources: [Int], destinations: [Int]) -> Conduit {
-  starts = openings_of(works, medium, sources)
-  goals = openings_of(works, medium, destinations)
-  path = dig(works, starts.keys(), goals.keys(), prices_for(medium)) else fail NoRoom {}
+  starts = openings_of(works, medium, sources, (part, cell) => can_leave(medium, part, cell))
+  goals = openings_of(works, medium, destinations, (part, cell) => can_enter(medium, part, cell))
+  limits = Limits {
+    may_climb: sources.all(id => may_climb(medium, works.plan.parts[id].kind)),
+    ceiling: ceiling_for(medium, works.plan),
+  }
+
+  path = dig(works, starts.keys(), goals.keys(), prices_for(medium), limits) else fail NoRoom {}
   from = starts.get(path[0]) else panic("a tunnel begins at a start")
   to = goals.get(path[path.size - 1]) else panic("a tunnel ends at a goal")
   Conduit { medium, from, to, path }
 }
 
 // Maps each cell where this medium could meet one of the parts to that part.
-fn openings_of(works: Works, medium: Medium, parts: [Int]) -> Map<Cell, Int> {
+fn openings_of(
+  works: Works,
+  medium: Medium,
+  parts: [Int],
+  suits: fn(Part, Cell) -> Bool,
+) -> Map<Cell, Int> {
   var openings = Map<Cell, Int>()
   for id in parts {
     part = works.plan.parts[id]
     cells = if medium == :passage { doors(part) } else { sides(part.block) }
-    for cell in cells { openings[cell] = id }
+    for cell in cells.filter(cell => suits(part, cell)) { openings[cell] = id }
   }
 
   openings

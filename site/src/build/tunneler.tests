@@ -30,3 +30,16 @@ test "there's no tunnel through a wall in every slice, or to a goal in the open 
   expect dig(walled(9), [start], [goal], even) is none
   expect dig(walled(0), [start], [goal.moved(y: 50)], even) is none
 }
+
+test "a tunnel that may not climb goes down to a goal, but not up to one" {
+  downhill = Limits { may_climb: false }
+  expect dig(walled(0), [start], [goal.moved(y: -1)], even, limits: downhill)?.size == 6
+  expect dig(walled(0), [start], [goal.moved(y: 1)], even, limits: downhill) is none
+}
+
+test "a tunnel climbs as far as its ceiling, and neither starts nor goes above it" {
+  low = Limits { ceiling: start.y + 1 }
+  expect dig(walled(0), [start], [goal.moved(y: 1)], even, limits: low)?.size == 6
+  expect dig(walled(0), [start], [goal.moved(y: 2)], even, limits: low) is none
+  expect dig(walled(0), [start.moved(y: 2)], [goal], even, limits: low) is none
+}

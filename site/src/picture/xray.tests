@@ -153,9 +153,9 @@ fn shows_at(tab: BrowserTab, thing: Thing, point: Point) -> Bool {
 }
 
 test "a washroom isn't hidden by the turbine hall that was peeled away from it" {
-  plan = Dam(6).plan
+  plan = Dam(89).plan
   washroom = plan.first_of(:washroom)
-  tab = open_tab("/?dam=6")
+  tab = open_tab("/?dam=89")
   tab.type("Look up a part", "Washroom 1")
   expect shows_at(tab, :part(washroom), spot_of(plan.parts[washroom], 0).in_picture())
 }

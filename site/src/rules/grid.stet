@@ -34,6 +34,8 @@ pub fn Block.has(self, cell: Cell) -> Bool {
 
 pub fn Block.is_empty(self) -> Bool { @width <= 0 or @height <= 0 or @depth <= 0 }
 
+pub fn Block.top_row(self) -> Int { @y + @height - 1 }
+
 // Whether the cell is just outside the block, and shares a face with it.
 pub fn Block.touches(self, cell: Cell) -> Bool {
   // That's one step from the block's nearest cell.

@@ -40,13 +40,14 @@ test "a salmon goes down just one slide, even if there are two screens" {
     part_at(:lake, 2, 2),
     part_at(:fish_screen, 0, 2),
     part_at(:fish_screen, 4, 2),
-    part_at(:river, 4, 4),
+    part_at(:river, 6, 2),
+    part_at(:river, -2, 2),
   ])
   join(edit plan, :fishway, 0, 1)
   join(edit plan, :ladder, 1, 2)
   join(edit plan, :fish_slide, 2, 3)
   join(edit plan, :fish_slide, 2, 4)
   join(edit plan, :fish_slide, 4, 5)
-  join(edit plan, :fish_slide, 3, 0)
-  expect journey_of(plan, :salmon)[4..] == [:part(2), :conduit(2), :part(3), :conduit(5), :part(0)]
+  join(edit plan, :fish_slide, 3, 6)
+  expect journey_of(plan, :salmon)[4..] == [:part(2), :conduit(2), :part(3), :conduit(5), :part(6)]
 }

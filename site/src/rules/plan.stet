@@ -1,7 +1,7 @@
 // The plan of a dam: its parts, and the conduits between them. The builder only proposes. Nothing
 // gets into a Plan except through `place` and `lay`, which refuse whatever would break its rules.
 import ./catalog { Kind, Medium, can_join, is_origin }
-import ./flow { obeys_gravity }
+import ./flow { can_enter, can_leave, ceiling_for, may_climb, obeys_gravity }
 import ./grid { Block, Cell }
 
 pub data Part { kind: Kind, block: Block }
@@ -13,7 +13,7 @@ pub data Conduit { medium: Medium, from: Int, to: Int, path: List<Cell>, margin:
 // Anything that can be tapped, by its position in the plan.
 pub type Thing = part(Int) | conduit(Int)
 
-pub type Refusal = taken | empty | broken | mismatched | unfed | doubled | adrift
+pub type Refusal = taken | empty | broken | mismatched | unfed | doubled | adrift | uphill
 
 pub type Plan {
   pub readonly parts: List<Part> = [],
@@ -125,6 +125,7 @@ pub fn Plan.lay(edit self, conduit: Conduit) {
       and has_no_gap(conduit, @parts)
       and has_no_repeat(conduit.cells())
       and has_snug_margin(conduit)
+      and obeys_gravity(conduit, @parts)
       and (conduit.starts_at_origin(@parts)
         or (any supply in old @conduits { supply.feeds(conduit) }))
       and (every cell in conduit.cells() { not (old self).is_taken(cell) }))
@@ -138,6 +139,7 @@ pub fn Plan.lay(edit self, conduit: Conduit) {
   if not cells.all(cell => @is_free(cell)) { fail Refusal.taken }
   if has_repeat(cells) { fail Refusal.doubled }
   if not conduit.is_snug() { fail Refusal.adrift }
+  if not @can_flow(conduit) { fail Refusal.uphill }
 
   for cell in cells { @conduit_cells.add(cell) }
   @conduits.push(conduit)
@@ -174,6 +176,22 @@ fn Plan.has_room_for(self, block: Block) -> Bool {
 pub fn Plan.can_supply(self, part: Int, medium: Medium) -> Bool {
   is_origin(medium.system, @parts[part].kind)
     or @conduits.any(conduit => conduit.to == part and conduit.medium.becomes(medium))
+}
+
+fn Plan.can_flow(self, conduit: Conduit) -> Bool {
+  proved require has_real_ends(conduit, @parts) and not conduit.path.is_empty()
+  claim result == obeys_gravity(conduit, @parts)
+
+  (medium, path, from) = (conduit.medium, conduit.path, @parts[conduit.from])
+  if ceiling_for(medium, self) is some(top) and conduit.cells().any(cell => cell.y > top) {
+    return false
+  }
+
+  for i in 1..path.size {
+    if path[i].y > path[i - 1].y and not may_climb(medium, from.kind) { return false }
+  }
+
+  can_leave(medium, from, path[0]) and can_enter(medium, @parts[conduit.to], path[path.size - 1])
 }
 
 pub fn Plan.parts_where(self, is_wanted: fn(Part) -> Bool) -> List<Int> {
