@@ -1,5 +1,6 @@
 // Builds a whole dam from a seed.
 import random { Rng }
+import ../rules/grid { cell_centimeters }
 import ../rules/ladder { Salmon }
 import ../rules/plan { Plan, Refusal }
 import ./fishway { Fishway, add_fishway }
@@ -32,6 +33,25 @@ pub proof fn salmon_can_climb(dam: Dam) {
   spec climb =
     [Int(dam.shape.river_level)] + pools.map(pool => pool.level) + [Int(dam.shape.lake_level)]
   claim every i in 1..climb.size { 0 <= climb[i] - climb[i - 1] <= dam.salmon.leap }
+}
+
+// Only the lake and the pump room can lift water, and the lake can't lift it past its own surface.
+pub proof fn water_finds_its_level(dam: Dam, id: Int, at: Int) {
+  require 0 <= id < dam.plan.conduits.size and 0 <= at < dam.plan.conduits[id].path.size
+
+  spec conduit = dam.plan.conduits[id]
+  spec source = dam.plan.parts[conduit.from]
+  spec row = conduit.path[at].y
+  spec is_pushed = source.kind == :pump_room or conduit.medium is :inlet | :penstock | :water_pipe
+  claim if (conduit.medium.system == :water or conduit.medium == :fish_slide) and not is_pushed {
+    row < source.block.y + source.block.height
+  }
+
+  claim if conduit.medium == :water_pipe { row * cell_centimeters <= dam.shape.lake_level }
+
+  decreases at
+
+  if at > 0 { water_finds_its_level(dam, id, at - 1) }
 }
 
 const most_attempts = 100

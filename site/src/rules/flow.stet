@@ -15,7 +15,7 @@ pub spec fn obeys_gravity(conduit: Conduit, parts: [Part]) -> Bool {
     :drain =>
       first.y <= from.block.y and falls and (to.kind == :pump_room or not is_under(last, to.block))
     :water_pipe => parts.first_where(part => part.kind == :lake) is some(lake)
-      and (every cell in conduit.cells() { not is_over(cell, lake.block) })
+      and (every cell in conduit.path + conduit.margin { not is_over(cell, lake.block) })
     :fish_slide if to.kind == :river => pours and last.y == to.block.y + to.block.height - 1
     :fish_slide | :tailrace | :spillway => pours
     else => true
