@@ -2,6 +2,7 @@
 import icons { Icon }
 import ./hunt { Checklist, Sighting }
 import ./journeys { JourneyPicker, JourneySteps }
+import ./picture/conduits { color_of }
 import ./picture/legend { Legend }
 import ./reader
 import ./rules/caption { Mention, caption_of, name_of }
@@ -77,7 +78,7 @@ view Mentions(mentions: [Mention], if_none: Str) {
   for i, mention in mentions key i {
     <button
       class="plain mention"
-      style.--system={mention.medium.system.color}
+      style.--system={color_of(mention.medium)}
       on.click={reader.go_to(:part(mention.part))}
     >
       if reader.mentioned.find(mention.part) is some(at) { <span class="key">{at + 1}</span> }

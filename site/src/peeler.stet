@@ -1,6 +1,7 @@
 // The row of slices under the picture.
 import icons { Icon }
 import widgets/tabs
+import ./picture/conduits { color_of }
 import ./picture/course { runs_in }
 import ./picture/projection { line_through, top_left, units }
 import ./picture/slab { outline }
@@ -76,7 +77,7 @@ view Thumbnail(z: Int) {
           d={run.line()}
           stroke-linecap="round"
           fill="none"
-          stroke={conduit.medium.system.color}
+          stroke={color_of(conduit.medium)}
           stroke-width="24"
         />
       }

@@ -19,6 +19,16 @@ table pen_for(medium: Medium) -> Pen {
   else                            => Pen { width: 2.2, color: "#f2b01e", flecks: "#fff6cf" }
 }
 
+// A lit conduit has its system's colors. A drain has its own, or it would pass for drinking water.
+pub fn glow_of(medium: Medium) -> Literal {
+  if medium == :drain { "#a4b356" } else { medium.system.glow }
+}
+
+// This stands for the glow on paper, in a thumbnail or a caption.
+pub fn color_of(medium: Medium) -> Literal {
+  if medium == :drain { pen_for(medium).color } else { medium.system.color }
+}
+
 pub view ConduitRun(dam: Dam, medium: Medium, run: Run) {
   // A thin wire is as easy to tap as the whole cell that it runs in.
   <path class="reach" d={run.line()}/>

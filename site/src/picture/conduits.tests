@@ -82,3 +82,10 @@ test "each slice's thumbnail has its lit drains in the key's color, and nothing 
       == drains.sum(id => runs_in(dam, id, z).size)
   }
 }
+
+test "a caption's line for a drain has the key's color too, and its line for a water pipe hasn't" {
+  tab = open_tab("/?dam=10")
+  key = tab.attribute(css(drain_in_key), "stroke") else panic("it has no stroke")
+  tab.type("Look up a part", "Canteen")
+  expect tab.texts(css(".mention[style*='{key}'] small")) == ["by drain"]
+}

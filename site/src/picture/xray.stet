@@ -3,7 +3,7 @@ import ../build/dam { Dam }
 import ../reader
 import ../rules/plan { Conduit, Thing }
 import ../rules/route { is_at }
-import ./conduits { ConduitRun }
+import ./conduits { ConduitRun, glow_of }
 import ./course { course_of, runs_in }
 import ./markers { Markers }
 import ./parts { PartPicture }
@@ -92,7 +92,7 @@ view Glow(dam: Dam, id: Int) {
   line = line_through(course_of(dam, id).map(waypoint => waypoint.in_picture()))
 
   <Tappable thing={:conduit(id)}>
-    <g data-lit={id} fill="none" stroke={dam.plan.conduits[id].medium.system.glow}>
+    <g data-lit={id} fill="none" stroke={glow_of(dam.plan.conduits[id].medium)}>
       <path class="halo" d={line}/>
       <path class="beam" d={line}/>
       <path class="flecks" d={line} stroke="white" stroke-width="1.8"/>
