@@ -23,17 +23,6 @@ To run it you need Node 22.15 or later, and some tests need Chromium.
     slow/every_seed.sh  # inspects every dam, in about half an hour on four cores
     stet release        # writes the site to site/dist
 
-## Questions for the owner
-
-- **Should water have to run downhill?** The brief doesn't say, so pipes and drains take the
-  cheapest way. In about one dam in nine, the drain of a washroom, canteen or laboratory rises above
-  that room's ceiling, as in dam 10. In under one in a hundred, a water pipe climbs above the lake
-  (289), or a fish slide leaves by the hatchery's roof (261). Forbidding those would give many
-  numbers a different dam, including any that have been shared.
-- **Should the parts that a caption names all show at once?** What's picked is on top, and each
-  number is clear of the others. But lit parts from different slices can still cover each other,
-  until a name is tapped. The other way is to spread the slices apart while a route is lit.
-
 ## The rules
 
 A *conduit* is any pipe, cable or passage. The proofs are about calls that return, and they stop
@@ -54,6 +43,21 @@ The tables in `rules/catalog.stet` say what may join what. They're proved to agr
 account in `rules/catalog_claims.stet`, so a change has to be made in both. It's also proved that
 only the filter can feed a tap, that a sink or a toilet can drain only to the sewage works, and that
 no gallery and no salmon's way can lead into a turbine.
+
+**No water climbs unless the lake or the pump room pushes it.** The plan checks this too, by the
+rule in `rules/flow.stet`, and it's proved that in every plan:
+
+- A drain leaves its room through the floor or the lowest row of a wall, and then never rises. Front
+  and back walls count as walls, though the builder doesn't use them.
+- A drain never enters the sewage works from beneath. It may meet the pump room on any side.
+- The pump room's own drain is the exception. It may leave anywhere, and may climb.
+- A water pipe may climb, but never above the lake's top row.
+- A fish slide never rises, never leaves by a roof, and never enters the screen from beneath. One
+  that goes to the river meets it in its top row.
+- No tailrace or spillway rises, leaves by a roof or enters from beneath.
+
+The lake pushes inlets and penstocks, so no claim limits them. It's only tested that they never
+rise, and that the water in the fish entrance doesn't.
 
 **No step of the ladder is more than a salmon's leap.** It's proved of every dam that from its
 river's level, by each of its pools to its lake's level, no step falls, or rises by more than its
@@ -89,27 +93,41 @@ same slice.
 one, and it panics after a hundred. A layout that the plan refuses panics too, and so do a missing
 journey and too few rooms to hide in. `site/src/inspection.tests` rules those out for 200 seeds. It
 also checks that the rooms and tunnels are inside the concrete, that no gallery, wire or pipe is
-missing, that each conduit's line keeps to its own cells, and that no two of a caption's numbers
-touch. `slow/every_seed.sh` runs the same inspection on all 99,999, so run it after a change to the
-builder, the rules or where the numbers go.
+missing, that each conduit's line keeps to its own cells and shows no water climbing unpushed, and
+that no two of a caption's numbers touch. `slow/every_seed.sh` runs the same inspection on all
+99,999, so run it after a change to the builder, the rules or where the numbers go.
+
+**That dams of six and of seven slices are both common.** Each has to be at least a quarter of the
+first 40.
+
+**That a lit drain has a color of its own.** It's olive, like the drain in the picture's key, in
+every slice, in the thumbnails and in a caption's lines. The tests read that back in dam 10.
 
 **What the page shows, and its controls.** On a few dams, the tests read back each slice's contents,
 the place of each pool, what a journey lights, and the route, caption and numbers of every part and
 conduit. They check that what's picked is on top, and that the keyboard reaches each stray.
 Dragging, pinching, the wheel and what's on top are tried only in Chromium.
 
+## Limits
+
+- The slices stay together, so lit parts from different slices can cover each other. What's picked
+  is on top, and every number is clear of the others.
+- Each slice is drawn a little above the one in front, so a lit pipe that runs level toward the back
+  slants up the page.
+
 ## The code
 
 | In site/src | Has |
 |-|-|
-| rules/ | The plan, the ladder's levels, captions, routes, journeys and hideouts, with their claims |
+| rules/ | The plan, the water's flow, the ladder's levels, captions, routes, journeys and hideouts, with their claims |
 | rules/proofs/ | The lemmas behind some of those |
 | build/ | The builder, which starts in dam.stet, and the claims about a dam's own ladder |
 | picture/ | The SVG, which starts in cutaway.stet |
 | reader.stet, camera.stet | What's being looked at, and from where |
 | The rest | The controls, the panel and its words |
 
-Some tests spell out dams 1 and 6. A change to the builder can give those seeds other layouts.
+Some tests spell out dams 1 and 6, or need the parts that overlap in dams 1, 89 and 9135. A change
+to the builder can give those seeds other layouts.
 
 The page uses Stet's look, icons, tabs, shortcuts and extra/zoomable. It leaves out combobox, since
 a child who can't spell "turbine" can still pick it from a plain list; tree_view, since a part can
@@ -119,5 +137,6 @@ drop under the picture on a phone.
 ## Where the brief was silent
 
 - People "feed" a room by the gallery that leads in from an entrance.
+- The pump room stands a row below the lowest floor, so that its drains can pass each other.
 - Concrete, rock and sky have no route, so a tap on them puts the light out.
 - The page is always light, like paper, and holds still if the device asks for less motion.
