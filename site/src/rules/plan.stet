@@ -142,6 +142,10 @@ pub fn Plan.lay(edit self, conduit: Conduit) {
   if not @can_flow(conduit) { fail Refusal.uphill }
 
   for cell in cells { @conduit_cells.add(cell) }
+  prove every cell: Cell {
+    if conduit.fills(cell) or old @conduit_cells.has(cell) { @conduit_cells.has(cell) }
+  }
+
   @conduits.push(conduit)
 }
 
@@ -231,6 +235,9 @@ fn Conduit.suits(self, parts: [Part]) -> Bool {
 }
 
 fn Conduit.is_unbroken(self, parts: [Part]) -> Bool {
+  proved require has_real_ends(self, parts)
+  claim result == has_no_gap(self, parts)
+
   if @path.is_empty() { return false }
   for i in 1..@path.size {
     if not @path[i - 1].touches(@path[i]) { return false }
