@@ -11,6 +11,8 @@ them. It's HTML and SVG, written in Stet, whose pages are experimental.
   "Look up a part" reaches all of them without a pointer.
 - **Follow** the water, the power, the people or the salmon, and the page zooms and peels along
   their way, stop by stop.
+- **Shut** a gate, or **switch off** the switch room or a fuse box, by the button in its caption, and
+  see what stops. Settings last until another dam or a reload.
 - **Find** the cat, the duck and the frog. Tap one, or press its button in its room's caption. Finds
   outlast a reload, but not the tab.
 - **New dam** picks another seed, from 1 to 99999. It's in the address, as in `/?dam=42`.
@@ -23,10 +25,37 @@ To run it you need Node 22.15 or later, and some tests need Chromium.
     slow/every_seed.sh  # inspects every dam, in about half an hour on four cores
     stet release        # writes the site to site/dist
 
+## What stops
+
+A *conduit* is any pipe, cable or passage. The gates and switches work without power, and a gate that
+loses power stays as it was set.
+
+- The lake and the drip galleries always give water, and a shut gate passes none.
+- A turbine gives power only while its penstock runs.
+- A part has power while any shaft, cable, line or wire into it runs, and passes it on unless it's
+  switched off.
+- The water filter and the pump room pass water on only while they have power. Other parts pass it
+  on while any reaches them.
+- Galleries and the salmon's ways never stop.
+
+A stopped conduit is drawn empty and still, and a part without power is dim. A caption says whether
+its thing is shut, off, without power, without water or stopped, and marks each line whose conduit
+has stopped. While anything is shut or off, a notice counts the parts without power or water.
+
+The water and the power go by the lowest-numbered turbine that's running, and don't set out if none
+is. Changing a setting ends a journey, and leaves its stop picked.
+
+These must always hold:
+
+- A conduit runs exactly when those rules supply it, whatever order the controls were worked in.
+  With everything open and on, everything runs.
+- From anything that has stopped, the marks lead back to a shut gate or a switch that's off.
+- No journey uses a stopped conduit.
+
 ## The rules
 
-A *conduit* is any pipe, cable or passage. The proofs are about calls that return, and they stop
-before the picture: all that's drawn is only tested.
+The proofs are about calls that return, and they stop before the picture: all that's drawn is only
+tested.
 
 **Every conduit joins a real source to a real destination, and no two things share a cell.** The
 builder only proposes, and the plan checks each part and conduit as it's added. It's proved that
