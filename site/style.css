@@ -122,6 +122,10 @@ h1 { margin: 0 auto 0 0; font-size: 1.9rem; font-weight: 700; }
 .caption section { margin-bottom: 1rem; }
 .facts { margin: 0.4rem 0 1rem; font: 1.15rem/1.4 var(--font-heading); }
 
+.lever { padding: 0.3rem 0; }
+.lever button { width: 100%; }
+.trouble { margin: 0.3rem 0 0; font: 700 1.15rem/1.3 var(--font-heading); color: #9c2f1a; }
+
 .hints { display: grid; gap: 0.6rem; margin: 0; padding: 0; }
 .hints li { display: flex; align-items: center; gap: 0.6rem; margin: 0; }
 .hints svg { color: var(--primary); }
@@ -154,6 +158,7 @@ h1 { margin: 0 auto 0 0; font-size: 1.9rem; font-weight: 700; }
 }
 
 .mention small { margin-left: auto; }
+.mention .mark { flex: none; padding: 0 0.4rem; border-radius: 0.4rem; background: var(--ink); color: white; font-size: 0.8rem; font-weight: 700; }
 
 .hunt { display: grid; grid-template-columns: repeat(3, 1fr); column-gap: 0.4rem; padding-top: 0.7rem; border-top: 1px solid var(--rule); }
 .hunt h3 { grid-column: 1 / -1; }

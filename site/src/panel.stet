@@ -1,5 +1,6 @@
 // The words beside the picture.
 import icons { Icon }
+import ./controls { Lever }
 import ./hunt { Checklist, Sighting }
 import ./journeys { JourneyPicker, JourneySteps }
 import ./picture/conduits { color_of }
@@ -8,7 +9,7 @@ import ./reader
 import ./rules/caption { Mention, caption_of, name_of }
 import ./rules/grid { cell_centimeters }
 import ./rules/plan { Thing }
-import ./words { explain, ladder_facts }
+import ./words { about_trouble, explain, ladder_facts }
 
 pub view Panel() {
   task start_each_caption_at_its_top {
@@ -61,6 +62,8 @@ view ThingCaption(thing: Thing) {
       <Icon name={icons.x}/>
     </button>
   </header>
+  if thing is :part(id) { <Lever part={id}/> }
+  for trouble in reader.troubles(thing) { <p class="trouble">{about_trouble(trouble)}</p> }
   <p class="facts">{explain(reader.dam, thing)}</p>
   if thing is :part(id) { <Sighting room={id}/> }
   <section class="fed-by">
@@ -86,6 +89,7 @@ view Mentions(mentions: [Mention], if_none: Str) {
       <b>{name_of(reader.dam.plan, mention.part)}</b>
       " "
       <small>"by {mention.medium.title.lower_ascii()}"</small>
+      if reader.stopped.has(mention.conduit) { " " <span class="mark">"stopped"</span> }
     </button>
   }
 }

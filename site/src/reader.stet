@@ -8,6 +8,8 @@ import ./rules/catalog { System }
 import ./rules/journey { journey_of }
 import ./rules/plan { Thing }
 import ./rules/route { ids_where, is_at, parts_along, route_of }
+import ./rules/supply { stopped_in }
+import ./rules/trouble { Trouble, troubles_of }
 
 // This dam opens if the address names none.
 const first_seed: Seed = 6
@@ -27,6 +29,10 @@ pub var last_front = 0
 
 var focus = Focus.whole_dam
 
+// The gates that are shut and the switches that are off.
+pub var closed = List<Int>()
+
+pub live stopped = stopped_in(@dam.plan, @closed)
 pub live depth = @dam.shape.slices.size
 pub live journey: Journey? = if @focus is :journey(journey) { journey } else { none }
 
@@ -48,6 +54,8 @@ pub live lit_parts = parts_along(@dam.plan, @lit_conduits)
 // The parts that the caption names. Each has its place in this list as its number in the picture.
 pub live mentioned = @picked.map(thing => caption_of(@dam.plan, thing).parts()) else []
 
+pub fn troubles(thing: Thing) -> List<Trouble> { troubles_of(@dam.plan, @closed, @stopped, thing) }
+
 // The address holds the seed, so a dam can be shared, and Back returns to the last one.
 fn seed_in_address() -> Seed {
   number = router.query("dam")?.to_int() else return first_seed
@@ -62,6 +70,7 @@ task follow_address {
   @front = 0
   @last_front = 0
   @focus = :whole_dam
+  @closed = []
   camera.show_all()
 }
 
@@ -97,6 +106,19 @@ pub fn go_to(thing: Thing) {
 
   peel_to(spot.z)
   camera.pan_to(spot.in_picture())
+}
+
+// Works a part's gate or switch.
+pub fn flip(part: Int) {
+  set_closed(
+    if @closed.has(part) { @closed.filter(other => other != part) } else { @closed + [part] }
+  )
+}
+
+// A journey ends where it is, since the rest of its way may have stopped.
+fn set_closed(parts: [Int]) {
+  if @picked is some(thing) { pick(thing) }
+  @closed = parts
 }
 
 pub fn set_out(system: System) {

@@ -2,6 +2,7 @@
 import ./build/dam { Dam }
 import ./rules/catalog { Kind, Medium }
 import ./rules/plan { Thing }
+import ./rules/trouble { Trouble }
 
 pub fn explain(dam: Dam, thing: Thing) -> Text {
   match thing {
@@ -16,6 +17,14 @@ pub fn ladder_facts(dam: Dam) -> Text {
   ladder = dam.fishway.ladder
   "There are {ladder.pool_count()} pools to climb, and the tallest step is {ladder.tallest_step()} cm. "
     + "The {dam.salmon.title} here can leap {ladder.leap} cm."
+}
+
+pub table about_trouble(trouble: Trouble) -> Str {
+  :shut     => "It's shut."
+  :off      => "It's switched off."
+  :no_power => "It has no power."
+  :no_water => "It has no water."
+  :stopped  => "Nothing is running through it."
 }
 
 table about_part(kind: Kind) -> Str {

@@ -1,11 +1,11 @@
 // Which parts a caption names.
 import ./catalog { Kind, Medium }
-import ./plan { Conduit, Plan, Thing }
+import ./plan { Plan, Thing }
 
 part proofs/caption
 
 // A part that's at the other end of a conduit, and what joins it.
-pub data Mention { part: Int, medium: Medium }
+pub data Mention { part: Int, medium: Medium, conduit: Int }
 
 pub data Caption { title: Text, fed_by: List<Mention>, feeds: List<Mention> }
 
@@ -13,8 +13,8 @@ pub fn caption_of(plan: Plan, thing: Thing) -> Caption {
   // A part's caption leaves out none of its conduits, and names nothing that no conduit joins.
   claim if thing is :part(part) {
     every other: Mention {
-      result.fed_by.has(other) == is_joined(plan, other.part, part, other.medium)
-        and result.feeds.has(other) == is_joined(plan, part, other.part, other.medium)
+      result.fed_by.has(other) == is_joined(plan, other.part, part, other)
+        and result.feeds.has(other) == is_joined(plan, part, other.part, other)
     }
   }
 
@@ -29,23 +29,24 @@ pub fn caption_of(plan: Plan, thing: Thing) -> Caption {
   claim if thing is :conduit(id) {
     own = plan.conduits[id]
     result.title == own.medium.title
-      and result.fed_by == [Mention { part: own.from, medium: own.medium }]
-      and result.feeds == [Mention { part: own.to, medium: own.medium }]
+      and result.fed_by == [Mention { part: own.from, medium: own.medium, conduit: id }]
+      and result.feeds == [Mention { part: own.to, medium: own.medium, conduit: id }]
   }
 
   match thing {
-    :part(part) => Caption {
-      title: name_of(plan, part),
-      fed_by: plan.conduits.filter(conduit => conduit.to == part).map(source),
-      feeds: plan.conduits.filter(conduit => conduit.from == part).map(destination),
-    }
-    :conduit(id) => {
-      conduit = plan.conduits[id]
-      Caption {
-        title: conduit.medium.title,
-        fed_by: [source(conduit)],
-        feeds: [destination(conduit)],
+    :part(part) => {
+      var fed_by = List<Mention>(), feeds = List<Mention>()
+      for id, conduit in plan.conduits {
+        if conduit.to == part { fed_by.push(source(plan, id)) }
+        if conduit.from == part { feeds.push(destination(plan, id)) }
       }
+
+      Caption { title: name_of(plan, part), fed_by, feeds }
+    }
+    :conduit(id) => Caption {
+      title: plan.conduits[id].medium.title,
+      fed_by: [source(plan, id)],
+      feeds: [destination(plan, id)],
     }
   }
 }
@@ -74,14 +75,18 @@ pub fn Caption.parts(self) -> List<Int> {
   parts
 }
 
-spec fn is_joined(plan: Plan, from: Int, to: Int, medium: Medium) -> Bool {
-  any conduit in plan.conduits {
-    conduit.from == from and conduit.to == to and conduit.medium == medium
-  }
+spec fn is_joined(plan: Plan, from: Int, to: Int, by: Mention) -> Bool {
+  conduit = plan.conduits.get(by.conduit) else return false
+  conduit.from == from and conduit.to == to and conduit.medium == by.medium
 }
 
-fn source(conduit: Conduit) -> Mention { Mention { part: conduit.from, medium: conduit.medium } }
-fn destination(conduit: Conduit) -> Mention { Mention { part: conduit.to, medium: conduit.medium } }
+fn source(plan: Plan, id: Int) -> Mention {
+  Mention { part: plan.conduits[id].from, medium: plan.conduits[id].medium, conduit: id }
+}
+
+fn destination(plan: Plan, id: Int) -> Mention {
+  Mention { part: plan.conduits[id].to, medium: plan.conduits[id].medium, conduit: id }
+}
 
 // Parts of one kind are numbered, so that a name never means two of them.
 pub fn name_of(plan: Plan, part: Int) -> Text {

@@ -25,7 +25,13 @@ test "nothing feeds an entrance" {
 }
 
 test "a part that's in both lists has one number in the picture" {
-  fed_by = [Mention { part: 4, medium: :passage }, Mention { part: 2, medium: :wire }]
-  feeds = [Mention { part: 4, medium: :drain }, Mention { part: 0, medium: :passage }]
+  fed_by = [
+    Mention { part: 4, medium: :passage, conduit: 0 },
+    Mention { part: 2, medium: :wire, conduit: 1 },
+  ]
+  feeds = [
+    Mention { part: 4, medium: :drain, conduit: 2 },
+    Mention { part: 0, medium: :passage, conduit: 3 },
+  ]
   expect Caption { title: "Washroom", fed_by, feeds }.parts() == [4, 2, 0]
 }

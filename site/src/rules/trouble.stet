@@ -1,0 +1,35 @@
+// What's wrong with a thing, as its caption tells it and the picture shows it.
+import ./catalog { Medium }
+import ./plan { Plan, Thing }
+import ./route { ids_where }
+import ./supply { control_of }
+
+pub type Trouble = shut | off | no_power | no_water | stopped
+
+pub fn troubles_of(plan: Plan, closed: [Int], stopped: [Int], thing: Thing) -> List<Trouble> {
+  Trouble.all.filter(trouble => match thing {
+    :conduit(id) => trouble == :stopped and stopped.has(id)
+    :part(part) => match trouble {
+      :shut => closed.has(part) and control_of(plan.parts[part].kind) == some(:gate)
+      :off => closed.has(part) and control_of(plan.parts[part].kind) == some(:switch)
+      :no_power => has_lost_power(plan, stopped, part)
+      :no_water => has_lost_water(plan, stopped, part)
+      :stopped => false
+    }
+  })
+}
+
+fn has_lost_power(plan: Plan, stopped: [Int], part: Int) -> Bool {
+  has_lost(plan, stopped, part, medium => medium.system == :power)
+}
+
+fn has_lost_water(plan: Plan, stopped: [Int], part: Int) -> Bool {
+  has_lost(plan, stopped, part, medium => medium is :penstock | :water_pipe)
+}
+
+// Whether some of these come into the part, and all of them have stopped.
+fn has_lost(plan: Plan, stopped: [Int], part: Int, is_wanted: fn(Medium) -> Bool) -> Bool {
+  arriving =
+    ids_where(plan, id => plan.conduits[id].to == part and is_wanted(plan.conduits[id].medium))
+  not arriving.is_empty() and arriving.all(id => stopped.has(id))
+}
