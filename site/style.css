@@ -51,6 +51,25 @@ h1 { margin: 0 auto 0 0; font-size: 1.9rem; font-weight: 700; }
 
 .frame { height: 100%; container-type: size; }
 
+/* This floats in the sky, since the stage is the one thing that never scrolls away. */
+.notice {
+  position: absolute;
+  inset: 0.3rem 0.3rem auto;
+  display: flex;
+  align-items: center;
+  gap: 0.6rem;
+  width: fit-content;
+  margin-inline: auto;
+  padding: 0.2rem 0.2rem 0.2rem 0.7rem;
+  border: 2px solid var(--primary);
+  border-radius: 0.7rem;
+  background: var(--paper);
+  font-weight: 700;
+  line-height: 1.15;
+}
+
+.notice button { flex: none; }
+
 /* The row of slices */
 
 .peeler {

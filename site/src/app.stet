@@ -2,6 +2,7 @@ import icons { Icon }
 import widgets/shortcuts
 import widgets/tabs
 import ./camera
+import ./controls { Notice }
 import ./panel { Panel }
 import ./peeler { Peeler }
 import ./picture/cutaway { Cutaway }
@@ -38,7 +39,10 @@ view Page() at "/" {
         <Icon name={icons.dices}/>"New dam"
       </button>
     </header>
-    <tabs.Panel id="slices" class="stage"><camera.Frame><Cutaway/></camera.Frame></tabs.Panel>
+    <tabs.Panel id="slices" class="stage">
+      <camera.Frame><Cutaway/></camera.Frame>
+      <Notice/>
+    </tabs.Panel>
     <Peeler/>
     <Panel/>
   </main>

@@ -125,3 +125,64 @@ test "a setting lasts through peeling, zooming and picking, but not a reload or 
 
   expect troubles(tab, "Spillway gate").is_empty() and tab.is_visible("Shut the gate")
 }
+
+pub fn notice(tab: BrowserTab) -> List<Text> { tab.texts(css(".notice [role=status]")) }
+
+test "the notice counts each part that has lost power or water once, whatever is picked" {
+  set_time_limit(120s)
+  (seed, names, words) = each(
+    (6, "Intake gate 1", "3 parts have lost power or water."),
+    (6, "Intake gate 2", "36 parts have lost power or water."),
+    (6, "Intake gate 1, Intake gate 2", "41 parts have lost power or water."),
+    (6, "Intake gate 2, Intake gate 1", "41 parts have lost power or water."),
+    (6, "Fuse box 5", "8 parts have lost power or water."),
+    (6, "Fuse box 4", "4 parts have lost power or water."),
+    (6, "Spillway gate", "No part has lost power or water."),
+    (1, "Intake gate 1, Intake gate 2", "6 parts have lost power or water."),
+  )
+  tab = open_tab("/?dam={seed}")
+  for name in names.split_text(", ") { work(tab, name, css(".lever button")) }
+  expect notice(tab) == [words]
+  tab.click("Close")
+  expect notice(tab) == [words]
+  tab.click("People")
+  expect notice(tab) == [words]
+
+  tab.click("Start everything again")
+  expect notice(tab).is_empty() and not tab.is_visible("Start everything again")
+  for name in names.split_text(", ") + ["Switch room", "Pylon"] {
+    expect troubles(tab, name).is_empty() and tab.count(css(".mark")) == 0
+  }
+}
+
+test "a fuse box stays off while the switch room goes off and on" {
+  set_time_limit(120s)
+  tab = open_tab("/?dam=6")
+  work(tab, "Fuse box 4", "Switch off")
+  work(tab, "Switch room", "Switch off")
+  expect notice(tab) == ["32 parts have lost power or water."]
+  tab.click("Switch on")
+  expect notice(tab) == ["4 parts have lost power or water."]
+  expect troubles(tab, "Fuse box 4") == ["It's switched off."]
+}
+
+test "the notice's words go in a status that's there before them, and go when the gate opens" {
+  tab = open_tab("/?dam=6")
+  status = css(".stage [role=status]", text: "36 parts have lost power or water.")
+  expect tab.count(css(".stage [role=status]")) == 1 and tab.count(css(".notice")) == 0
+  work(tab, "Intake gate 2", "Shut the gate")
+  expect tab.is_visible(status)
+  tab.click("Open the gate")
+  expect not tab.is_visible(status) and tab.count(css(".notice")) == 0
+}
+
+test "the keyboard starts everything again, and keeps its place" {
+  tab = open_tab("/?dam=6")
+  work(tab, "Switch room", "Switch off")
+  tab.press_in("Start everything again", "enter")
+  expect tab.is_visible("Switch off") and tab.is_focused(css(".stage"))
+}
+
+test "the welcome has a hint about the controls" {
+  expect open_tab("/").has_text(css(".hints"), "Shut a gate or switch off a fuse box.")
+}

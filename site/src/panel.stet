@@ -49,6 +49,10 @@ view Welcome() {
     <li><Icon name={icons.pointer}/><span><b>"Tap"</b>" anything to light up its route."</span></li>
     <li><Icon name={icons.layers}/><span><b>"Peel"</b>" a slice to see what's behind."</span></li>
     <li><Icon name={icons.zoom_in}/><span><b>"Pinch or scroll"</b>" to zoom, then drag."</span></li>
+    <li>
+      <Icon name={icons.power}/>
+      <span><b>"Shut"</b>" a gate or switch off a fuse box. Tap one, and see what stops."</span>
+    </li>
   </ul>
   <Legend dam={dam}/>
 }

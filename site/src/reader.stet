@@ -115,6 +115,8 @@ pub fn flip(part: Int) {
   )
 }
 
+pub fn start_everything() { set_closed([]) }
+
 // A journey ends where it is, since the rest of its way may have stopped.
 fn set_closed(parts: [Int]) {
   if @picked is some(thing) { pick(thing) }

@@ -19,6 +19,12 @@ pub fn ladder_facts(dam: Dam) -> Text {
     + "The {dam.salmon.title} here can leap {ladder.leap} cm."
 }
 
+pub table about_losses(parts: Int) -> Text {
+  0    => "No part has lost power or water."
+  1    => "1 part has lost power or water."
+  else => "{parts} parts have lost power or water."
+}
+
 pub table about_trouble(trouble: Trouble) -> Str {
   :shut     => "It's shut."
   :off      => "It's switched off."

@@ -15,3 +15,6 @@ pub fn check_explanations(dam: Dam) {
     }
   }
 }
+
+expect about_losses(1) == "1 part has lost power or water."
+expect about_losses(2) == "2 parts have lost power or water."

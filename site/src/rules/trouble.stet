@@ -19,6 +19,13 @@ pub fn troubles_of(plan: Plan, closed: [Int], stopped: [Int], thing: Thing) -> L
   })
 }
 
+// How many parts have no power or no water. One that has neither counts once.
+pub fn count_losses(plan: Plan, stopped: [Int]) -> Int {
+  plan
+    .parts_where(_ => true)
+    .count(part => has_lost_power(plan, stopped, part) or has_lost_water(plan, stopped, part))
+}
+
 fn has_lost_power(plan: Plan, stopped: [Int], part: Int) -> Bool {
   has_lost(plan, stopped, part, medium => medium.system == :power)
 }
