@@ -119,7 +119,7 @@ h1 { margin: 0 auto 0 0; font-size: 1.9rem; font-weight: 700; }
 .panel select { flex: none; width: 100%; }
 
 .journeys { display: grid; grid-template-columns: repeat(4, 1fr); column-gap: 0.4rem; }
-.journeys h3 { grid-column: 1 / -1; }
+.journeys h3, .journeys [role="status"] { grid-column: 1 / -1; }
 
 .journeys button {
   flex-direction: column;

@@ -4,6 +4,14 @@ import ./reader { Journey }
 import ./rules/catalog { System }
 
 pub view JourneyPicker() {
+  var is_refused = false
+
+  task forget_refusal {
+    restart on reader.picked, reader.journey, reader.closed
+
+    @is_refused = false
+  }
+
   <section class="journeys">
     <h3>"Follow the…"</h3>
     for system in System.all {
@@ -11,7 +19,9 @@ pub view JourneyPicker() {
       <button
         style.--system={system.color}
         aria-pressed={is_chosen}
-        on.click={if is_chosen { reader.put_down() } else { reader.set_out(system) }}
+        on.click={
+          if is_chosen { reader.put_down() } else { @is_refused = not reader.set_out(system) }
+        }
       >
         match system {
           :water => <Icon name={icons.droplet}/>
@@ -22,6 +32,9 @@ pub view JourneyPicker() {
         {system.title}
       </button>
     }
+    <div role="status">
+      if @is_refused { <p class="trouble">"Open an intake gate first."</p> }
+    </div>
   </section>
 }
 

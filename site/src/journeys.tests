@@ -1,4 +1,5 @@
 import test_tabs { BrowserTab, css, open_tab, wait }
+import ./controls { look_up, notice, work }
 
 with test_tabs
 
@@ -104,4 +105,68 @@ test "a reader who wants less motion is taken straight to the end of each stop" 
 
   // The ladder ends at the lake's wall, 160 across, in a slice that's set back by 136.
   expect (tab.attribute(css(".traveler"), "transform") else "").starts_with("translate(296.0 ")
+}
+
+// Goes on to the journey's end, and returns the name of each stop.
+fn follow(tab: BrowserTab, system: Str) -> List<Text> {
+  var names = List<Text>()
+  tab.click(system)
+  while tab.count(css(".steps")) == 1 {
+    names.extend(tab.texts(css("h2")))
+    tab.click(css(".steps .primary"))
+  }
+
+  names
+}
+
+test "the water and the power go by the next turbine when the first is shut off" {
+  set_time_limit(120s)
+  tab = open_tab("/?dam=6")
+  work(tab, "Intake gate 1", "Shut the gate")
+  expect follow(tab, "Water")
+    == ["Lake", "Inlet", "Intake gate 2", "Penstock", "Turbine 2", "Tailrace", "River"]
+  expect follow(tab, "Power")[0] == "Turbine 2"
+}
+
+const refusal = css(".journeys [role=status]", text: "Open an intake gate first.")
+
+test "with no turbine running, only the people and the salmon set out" {
+  set_time_limit(120s)
+  tab = open_tab("/?dam=6")
+  (refused, allowed) = each(("Water", "People"), ("Power", "Salmon"))
+  usual = follow(tab, allowed)
+  for gate in ["Intake gate 1", "Intake gate 2"] { work(tab, gate, "Shut the gate") }
+  expect not tab.is_visible(refusal)
+  tab.click(refused)
+  expect tab.is_visible(refusal) and tab.count(css(".steps, .traveler")) == 0
+  expect follow(tab, allowed) == usual and not tab.is_visible(refusal)
+
+  tab.click(refused)
+  expect tab.is_visible(refusal)
+  tab.click("Start everything again")
+  expect not tab.is_visible(refusal) and follow(tab, refused).has("Turbine 1")
+}
+
+test "shutting the gate that the water has reached ends its journey, and keeps that caption" {
+  set_time_limit(120s)
+  tab = open_slowly()
+  for gate in ["Intake gate 1", "Intake gate 2"] { work(tab, gate, "Shut the gate") }
+  expect notice(tab) == ["6 parts have lost power or water."]
+  expect follow(tab, "Power")[0] == "Turbine 3"
+  tab.click("Water")
+  for _ in 0..2 { tab.click("Next") }
+  tab.click("Shut the gate")
+  expect tab.count(css(".steps, .traveler")) == 0
+  expect tab.texts(css("h2, .trouble")) == ["Intake gate 3", "It's shut.", "It has no power."]
+  look_up(tab, "Town")
+  expect tab.is_visible("It has no power.")
+}
+
+test "starting everything again ends any journey, and leaves its stop picked" {
+  tab = open_slowly()
+  work(tab, "Spillway gate", "Shut the gate")
+  tab.click("Salmon")
+  tab.click("Next")
+  tab.click("Start everything again")
+  expect tab.count(css(".steps, .traveler")) == 0 and tab.texts(css("h2")) == ["Fish entrance"]
 }

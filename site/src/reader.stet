@@ -123,8 +123,11 @@ fn set_closed(parts: [Int]) {
   @closed = parts
 }
 
-pub fn set_out(system: System) {
-  @focus = :journey(Journey { system, stops: journey_of(@dam.plan, system), at: 0 })
+// Returns false, and changes nothing, if the journey needs a turbine and none is running.
+pub fn set_out(system: System) -> Bool {
+  stops = journey_of(@dam.plan, @closed, system) else return false
+  @focus = :journey(Journey { system, stops, at: 0 })
+  true
 }
 
 // Going past the last stop ends the journey.

@@ -1,5 +1,5 @@
 import ../rules/catalog { System }
-import ../rules/journey { journey_of }
+import ../rules/journey { stops_of }
 
 fn at(x: F64, y: F64, z: Int) -> Waypoint { Waypoint { point: Point(x, y), z } }
 
@@ -15,7 +15,7 @@ test "the trip to a part ends in that part's slice" { check_trips(Dam(1)) }
 
 pub fn check_trips(dam: Dam) {
   for system in System.all {
-    stops = journey_of(dam.plan, system)
+    stops = stops_of(dam.plan, system)
     for i, stop in stops {
       :part(id) = stop else continue
       block = dam.plan.parts[id].block

@@ -2,7 +2,7 @@ import test_tabs { BrowserTab, css, open_tab }
 import ../build/dam { last_seed }
 import ../rules/caption { caption_of, name_of }
 import ../rules/catalog { Medium, System }
-import ../rules/journey { journey_of }
+import ../rules/journey { stops_of }
 import ../rules/plan { Plan }
 import ../rules/route { route_of }
 import ./course { spot_of }
@@ -112,7 +112,7 @@ test "a journey lights its whole way, and whatever else meets the stop that it's
   set_time_limit(120s)
   plan = Dam(1).plan
   system = each(System.all)
-  stops = journey_of(plan, system)
+  stops = stops_of(plan, system)
   tab = open_tab("/?dam=1")
   tab.click(system.title)
   for stop in stops {

@@ -2,38 +2,70 @@
 import ./catalog { Kind, Medium, System }
 import ./plan { Plan, Thing }
 import ./route { flows_into, ids_where }
+import ./supply { stopped_in }
 
-// The stops are a part, a conduit that leaves it, the part that this reaches, and so on.
-pub fn journey_of(plan: Plan, system: System) -> List<Thing> {
+// The stops are a part, a conduit that leaves it, the part that this reaches, and so on. `closed`
+// has the gates that are shut and the switches that are off.
+pub fn journey_of(plan: Plan, closed: [Int], system: System) -> List<Thing>? {
+  spec stopped = stopped_in(plan, closed)
+
+  // The water and the power can't set out unless a turbine is running, and the others always can.
+  claim (result is none)
+    == (system is :water | :power
+      and (every part in 0..plan.parts.size { not is_running_turbine(plan, stopped, part) }))
+
   // The traveler never jumps, and never strays into another system's conduits.
-  claim result.size >= 3 and result.size % 2 == 1
-  claim every i in 0..result.size / 2 {
-    is_leg(plan, system, result[2 * i], result[2 * i + 1], result[2 * i + 2])
+  claim if result is some(stops) {
+    stops.size >= 3
+      and stops.size % 2 == 1
+      and (every i in 0..stops.size / 2 {
+        is_leg(plan, system, stops[2 * i], stops[2 * i + 1], stops[2 * i + 2])
+      })
+  }
+
+  // No journey uses a conduit that has stopped.
+  claim if result is some(stops) {
+    every id in stopped { not stops.has(:conduit(id)) }
   }
 
   // It gets right through the dam.
-  spec first = result[0]
-  spec last = result[result.size - 1]
-  claim match system {
-    :water => is_a(plan, first, :lake)
-      and is_a(plan, result[result.size - 3], :turbine)
-      and is_a(plan, last, :river)
-    :power => is_a(plan, first, :turbine) and is_a(plan, last, :town)
-    :people => is_a(plan, first, :entrance) and is_a(plan, last, :turbine_hall)
-    :salmon => is_a(plan, first, :river)
-      and result.size >= 7
-      and is_a(plan, result[result.size - 5], :lake)
-      and is_a(plan, last, :river)
+  claim if result is some(stops) {
+    (first, last) = (stops[0], stops[stops.size - 1])
+    match system {
+      :water => is_a(plan, first, :lake)
+        and is_first_running_turbine(plan, stopped, stops[stops.size - 3])
+        and is_a(plan, last, :river)
+      :power => is_first_running_turbine(plan, stopped, first) and is_a(plan, last, :town)
+      :people => is_a(plan, first, :entrance) and is_a(plan, last, :turbine_hall)
+      :salmon => is_a(plan, first, :river)
+        and stops.size >= 7
+        and is_a(plan, stops[stops.size - 5], :lake)
+        and is_a(plan, last, :river)
+    }
   }
 
   legs = match system {
-    :water => shortest_way(plan, :tailrace, :river)
-    :power => shortest_way(plan, :power_line, :town)
+    :water => lake_to_river(plan, try first_running_penstock(plan, closed))
+    :power => turbine_to_town(plan, try first_running_penstock(plan, closed))
     :people => shortest_way(plan, :passage, :turbine_hall)
     :salmon => up_and_back(plan)
   }
 
   stops_along(plan, legs)
+}
+
+spec fn is_running_turbine(plan: Plan, stopped: [Int], part: Int) -> Bool {
+  any id in 0..plan.conduits.size {
+    plan.conduits[id].to == part and plan.conduits[id].medium == :penstock and not stopped.has(id)
+  }
+}
+
+// Parts of one kind are numbered in the plan's order.
+spec fn is_first_running_turbine(plan: Plan, stopped: [Int], stop: Thing) -> Bool {
+  :part(part) = stop else return false
+  is_a(plan, stop, :turbine)
+    and is_running_turbine(plan, stopped, part)
+    and (every earlier in 0..part { not is_running_turbine(plan, stopped, earlier) })
 }
 
 spec fn is_leg(plan: Plan, system: System, from: Thing, by: Thing, to: Thing) -> Bool {
@@ -59,8 +91,6 @@ spec fn is_way(plan: Plan, system: System, legs: [Int]) -> Bool {
 spec fn starts_at_source(plan: Plan, legs: [Int], medium: Medium) -> Bool {
   source = plan.parts[plan.conduits[legs[0]].from].kind
   match medium {
-    :inlet | :penstock | :tailrace => source == :lake
-    :shaft | :cable | :power_line => source == :turbine
     :passage => source == :entrance
     :fishway | :ladder => source == :river
     else => true
@@ -81,6 +111,26 @@ fn stops_along(plan: Plan, legs: [Int]) -> List<Thing> {
   for leg in legs { stops.extend([:conduit(leg), :part(plan.conduits[leg].to)]) }
 
   stops
+}
+
+// Returns the penstock of the lowest-numbered turbine that's running.
+fn first_running_penstock(plan: Plan, closed: [Int]) -> Int? {
+  stopped = stopped_in(plan, closed)
+  running = ids_where(plan, id => plan.conduits[id].medium == :penstock and not stopped.has(id))
+  running.min_by(id => plan.conduits[id].to)
+}
+
+fn lake_to_river(plan: Plan, penstock: Int) -> List<Int> {
+  inlet = plan.conduits.find_where(conduit => conduit.feeds(plan.conduits[penstock]))
+    else panic("the plan lays no penstock without an inlet")
+  [inlet, penstock, leg_after(plan, penstock, :tailrace, :river)]
+}
+
+fn turbine_to_town(plan: Plan, penstock: Int) -> List<Int> {
+  shaft = leg_after(plan, penstock, :shaft, :turbine_hall)
+  to_transformer = leg_after(plan, shaft, :cable, :transformer)
+  to_pylon = leg_after(plan, to_transformer, :cable, :pylon)
+  [shaft, to_transformer, to_pylon, leg_after(plan, to_pylon, :power_line, :town)]
 }
 
 // A salmon climbs the ladder, and its young come back down by the fish screen.

@@ -2,17 +2,32 @@ import ../build/dam { Dam }
 import ./caption { caption_of }
 import ./samples { join, part_at, plan_of }
 
-fn titles(plan: Plan, system: System) -> Text {
-  journey_of(plan, system).map(stop => caption_of(plan, stop).title).join(", ")
+pub fn stops_of(plan: Plan, system: System, closed: [Int] = []) -> List<Thing> {
+  journey_of(plan, closed, system) else panic("the {system.name} didn't set out")
+}
+
+fn titles(plan: Plan, system: System, closed: [Int] = []) -> Text {
+  stops_of(plan, system, closed: closed).map(stop => caption_of(plan, stop).title).join(", ")
 }
 
 test "each journey gets right through the dam" { check_journeys(Dam(each(1, 2, 3, 4)).plan) }
 
 pub fn check_journeys(plan: Plan) {
-  expect titles(plan, :water) == "Lake, Inlet, Intake gate 1, Penstock, Turbine 1, Tailrace, River"
-  expect titles(plan, :power)
-    == "Turbine 1, Drive shaft, Turbine hall 1, Heavy cable, Transformer 1, "
-      + "Heavy cable, Pylon, Power line, Town"
+  // Each turbine has its turn, as the gates before its own are shut.
+  gates = plan.parts_where(part => part.kind == :intake)
+  for n in 1..=gates.size {
+    expect titles(plan, :water, closed: gates[..n - 1])
+      == "Lake, Inlet, Intake gate {n}, Penstock, Turbine {n}, Tailrace, River"
+    expect titles(plan, :power, closed: gates[..n - 1])
+      == "Turbine {n}, Drive shaft, Turbine hall {n}, Heavy cable, Transformer {n}, "
+        + "Heavy cable, Pylon, Power line, Town"
+  }
+
+  expect journey_of(plan, gates, :water) is none and journey_of(plan, gates, :power) is none
+  for system in [System.people, System.salmon] {
+    expect stops_of(plan, system, closed: gates) == stops_of(plan, system)
+  }
+
   expect titles(plan, :salmon)
     == "River, Fish entrance, Counting window, Fish ladder, Lake, "
       + "Fish slide, Fish screen, Fish slide, River"
@@ -24,7 +39,7 @@ pub fn check_journeys(plan: Plan) {
 test "each conduit on a journey joins the stops on either side of it" {
   plan = Dam(each(5, 6, 7)).plan
   for system in System.all {
-    stops = journey_of(plan, system)
+    stops = stops_of(plan, system)
     for i, stop in stops {
       :conduit(id) = stop else continue
       expect stops[i - 1] == :part(plan.conduits[id].from)
@@ -49,5 +64,5 @@ test "a salmon goes down just one slide, even if there are two screens" {
   join(edit plan, :fish_slide, 2, 4)
   join(edit plan, :fish_slide, 4, 5)
   join(edit plan, :fish_slide, 3, 6)
-  expect journey_of(plan, :salmon)[4..] == [:part(2), :conduit(2), :part(3), :conduit(5), :part(6)]
+  expect stops_of(plan, :salmon)[4..] == [:part(2), :conduit(2), :part(3), :conduit(5), :part(6)]
 }
