@@ -233,8 +233,12 @@ h1 { margin: 0 auto 0 0; font-size: 1.9rem; font-weight: 700; }
 .veil.thin { opacity: 0.5; }
 .halo { stroke-width: 16; stroke-opacity: 0.3; }
 .beam { stroke-width: 6; }
+.beam:has(+ .hollow) { stroke-width: 8; }
+.hollow { stroke: #14213a; stroke-width: 4.5; }
 .far .halo { stroke-width: 10; stroke-opacity: 0.15; }
 .far .beam { stroke-width: 3; }
+.far .beam:has(+ .hollow) { stroke-width: 5.5; }
+.far .hollow { stroke-width: 3; }
 .faint { opacity: 0.3; pointer-events: none; }
 .crowded .lit-slice { opacity: 0.45; }
 .xray .lattice { stroke: #e8edf2; }

@@ -4,6 +4,7 @@ import widgets/tabs
 import ./picture/conduits { color_of }
 import ./picture/course { runs_in }
 import ./picture/projection { line_through, top_left, units }
+import ./picture/props { drained }
 import ./picture/slab { outline }
 import ./reader
 
@@ -80,6 +81,15 @@ view Thumbnail(z: Int) {
           stroke={color_of(conduit.medium)}
           stroke-width="24"
         />
+        if reader.flow(id) == :empty {
+          <path
+            d={run.line()}
+            stroke-linecap="round"
+            fill="none"
+            stroke={drained}
+            stroke-width="16"
+          />
+        }
       }
     }
   </svg>

@@ -9,7 +9,7 @@ import ./rules/journey { journey_of }
 import ./rules/plan { Thing }
 import ./rules/route { ids_where, is_at, parts_along, route_of }
 import ./rules/supply { stopped_in }
-import ./rules/trouble { Trouble, troubles_of }
+import ./rules/trouble { Flow, Trouble, flow_in, troubles_of }
 
 // This dam opens if the address names none.
 const first_seed: Seed = 6
@@ -55,6 +55,8 @@ pub live lit_parts = parts_along(@dam.plan, @lit_conduits)
 pub live mentioned = @picked.map(thing => caption_of(@dam.plan, thing).parts()) else []
 
 pub fn troubles(thing: Thing) -> List<Trouble> { troubles_of(@dam.plan, @closed, @stopped, thing) }
+
+pub fn flow(conduit: Int) -> Flow { flow_in(@dam.plan, @closed, @stopped, conduit) }
 
 // The address holds the seed, so a dam can be shared, and Back returns to the last one.
 fn seed_in_address() -> Seed {

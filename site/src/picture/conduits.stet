@@ -1,10 +1,13 @@
 // Pipes, cables and passages, as they look in one slice.
 import ../build/dam { Dam }
+import ../build/shape { Shape }
 import ../rules/catalog { Medium }
+import ../rules/trouble { Flow }
 import ./course { Run }
 import ./figures { Person }
 import ./pools { Flight }
 import ./projection { Point, line_through, move_to, setback, swept, units }
+import ./props { drained }
 
 data Pen { width: F64, color: Literal, flecks: Literal }
 
@@ -29,7 +32,7 @@ pub fn color_of(medium: Medium) -> Literal {
   if medium == :drain { pen_for(medium).color } else { medium.system.color }
 }
 
-pub view ConduitRun(dam: Dam, medium: Medium, run: Run) {
+pub view ConduitRun(dam: Dam, medium: Medium, run: Run, flow: Flow = :moving) {
   // A thin wire is as easy to tap as the whole cell that it runs in.
   <path class="reach" d={run.line()}/>
   for i, hole in run.holes key i {
@@ -38,15 +41,20 @@ pub view ConduitRun(dam: Dam, medium: Medium, run: Run) {
   match medium {
     :passage => <Gallery run={run}/>
     :ladder => <Flight dam={dam} run={run}/>
-    :power_line => <PowerLine from={run.points[0]} to={run.points[run.points.size - 1]}/>
-    :spillway => <Spillway line={run.points} outlet_x={units(dam.shape.shoulder + 2)}/>
-    else => <Pipe run={run} pen={pen_for(medium)}/>
+    :power_line => <PowerLine
+      from={run.points[0]}
+      to={run.points[run.points.size - 1]}
+      is_dead={flow == :empty}
+    />
+    :spillway => <Spillway shape={dam.shape} line={run.points} is_dry={flow == :empty}/>
+    else => <Pipe run={run} pen={pen_for(medium)} flow={flow}/>
   }
 }
 
 // Where a pipe goes back there's a dark hole, and where it came from the front there's a cut end.
-view Pipe(run: Run, pen: Pen) {
+view Pipe(run: Run, pen: Pen, flow: Flow) {
   line = line_through(run.points)
+  color = if flow == :empty { drained } else { pen.color }
 
   for i, hole in run.holes key i {
     <circle
@@ -58,15 +66,17 @@ view Pipe(run: Run, pen: Pen) {
   }
   <g fill="none" stroke-linecap="butt">
     <path d={line} stroke-width={pen.width * 1.1 + 1.0}/>
-    <path d={line} stroke-width={pen.width} stroke={pen.color}/>
-    <path class="flecks" d={line} stroke-width={pen.width.sqrt() * 0.7} stroke={pen.flecks}/>
+    <path d={line} stroke-width={pen.width} stroke={color}/>
+    if flow == :moving {
+      <path class="flecks" d={line} stroke-width={pen.width.sqrt() * 0.7} stroke={pen.flecks}/>
+    }
   </g>
   for i, hole in run.holes key i {
     <circle
       cx={hole.point.x}
       cy={hole.point.y}
       r={pen.width / 2.0 + 1.0}
-      fill={pen.color}
+      fill={color}
       stroke="none"
     />
   }
@@ -120,14 +130,38 @@ view Fittings(from: Point, to: Point) {
   }
 }
 
-// In the open, the spillway is a sheet of water as wide as its slice.
-view Spillway(line: [Point], outlet_x: F64) {
-  points = line.filter(point => point.x >= outlet_x)
+// In the open, the spillway is as wide as its slice.
+view Spillway(shape: Shape, line: [Point], is_dry: Bool) {
+  points = line.filter(point => point.x >= units(shape.shoulder + 2))
 
   <path
     d={swept([points[0].plus(Point(-20.0, -20.0)), points[0].plus(Point(6.0, 6.0))])}
     fill="#4a4038"
   />
+  if is_dry {
+    <DryChute line={line} points={points} lip_x={units(shape.toe)}/>
+  } else {
+    <Torrent line={line} points={points}/>
+  }
+}
+
+// The chute runs level to the lip of the deck. Beyond that there's only falling water.
+fn up_to_lip(line: [Point], lip_x: F64) -> List<Point> {
+  chute = line.filter(point => point.x < lip_x)
+  chute + [Point(lip_x, chute[chute.size - 1].y)]
+}
+
+view DryChute(line: [Point], points: [Point], lip_x: F64) {
+  side = line_through(up_to_lip(line, lip_x))
+
+  <path d={swept(up_to_lip(points, lip_x))} fill={drained} stroke="#8f8673"/>
+  <g fill="none" stroke-linecap="butt">
+    <path d={side} stroke-width="20"/>
+    <path d={side} stroke-width="18" stroke={drained}/>
+  </g>
+}
+
+view Torrent(line: [Point], points: [Point]) {
   <path d={swept(points)} fill="#8fd3ef" stroke="#4c9cc7"/>
   for i, share in [0.35, 0.6, 0.85] key i {
     <path
@@ -156,10 +190,14 @@ view Spillway(line: [Point], outlet_x: F64) {
   />
 }
 
-view PowerLine(from: Point, to: Point) {
+view PowerLine(from: Point, to: Point, is_dead: Bool) {
   span = to.x - from.x
 
   for i, sag in [0.0, 9.0, 18.0] key i {
-    <path d="M{from.x} {from.y}q{span / 2.0} {sag} {span} 0" fill="none" stroke-width="1.2"/>
+    line = "M{from.x} {from.y}q{span / 2.0} {sag} {span} 0"
+    <path d={line} fill="none" stroke-width={if is_dead { 3.0 } else { 1.2 }}/>
+    if is_dead {
+      <path d={line} fill="none" stroke-width="2.2" stroke={drained}/>
+    }
   }
 }

@@ -1,9 +1,12 @@
 import test_tabs { BrowserTab, css, open_tab }
 import ../build/dam { Dam }
+import ../build/shape { deck }
+import ../controls { work }
 import ../rules/caption { name_of }
 import ../rules/plan { Plan }
 import ../rules/route { route_of }
-import ./course { runs_in }
+import ../rules/supply { named, stopped_in }
+import ./course { runs_in, runs_of }
 
 with test_tabs
 
@@ -88,4 +91,87 @@ test "a caption's line for a drain has the key's color too, and its line for a w
   key = tab.attribute(css(drain_in_key), "stroke") else panic("it has no stroke")
   tab.type("Look up a part", "Canteen")
   expect tab.texts(css(".mention[style*='{key}'] small")) == ["by drain"]
+}
+
+// Counts the lines of a conduit that are drawn empty, and those that move.
+fn looks(tab: BrowserTab, drawing: Str) -> (Int, Int) {
+  (
+    tab.count(css("{drawing} :is([stroke='{drained}'], .hollow)")),
+    tab.count(css("{drawing} .flecks")),
+  )
+}
+
+// Between them, these stop every sort of conduit that can stop, and leave some of most running.
+fn outages() -> List<List<Str>> {
+  [["Intake gate 1", "Fuse box 5", "Spillway gate"], ["Intake gate 1", "Intake gate 2"]]
+}
+
+test "in every slice, just the stopped conduits are empty, and a shut gate's inlet is full but still" {
+  set_time_limit(120s)
+  dam = Dam(6)
+  names = outages()[each(0, 1)]
+  closed = named(dam.plan, names)
+  stopped = stopped_in(dam.plan, closed)
+  tab = open_tab("/?dam=6")
+  for name in names { work(tab, name, css(".lever button")) }
+  tab.click("Close")
+  for z, role in dam.shape.slices {
+    tab.click("{z + 1}. {role.title}")
+    for id, conduit in dam.plan.conduits {
+      if runs_in(dam, id, z).is_empty() { continue }
+      (empty, moving) = looks(tab, ".front [data-conduit='{id}']")
+      is_held_back = conduit.medium == :inlet and closed.has(conduit.to)
+      expect (empty > 0) == stopped.has(id)
+      if conduit.medium is :passage | :ladder | :power_line { continue }
+      expect (moving == 0) == (stopped.has(id) or is_held_back)
+    }
+  }
+}
+
+test "a route lights what has stopped too, and draws that empty and still" {
+  set_time_limit(120s)
+  dam = Dam(6)
+  names = outages()[each(0, 1)]
+  closed = named(dam.plan, names)
+  stopped = stopped_in(dam.plan, closed)
+  tab = open_tab("/?dam=6")
+  for name in names { work(tab, name, css(".lever button")) }
+  tab.type("Look up a part", "Lake")
+  route = route_of(dam.plan, :part(dam.plan.first_of(:lake)))
+  expect stopped.all(id => route.has(id)) and tab.count(css("[data-lit]")) == route.size
+  for id in route {
+    conduit = dam.plan.conduits[id]
+    (empty, moving) = looks(tab, ".xray [data-conduit='{id}']")
+    expect tab.count(css("[data-lit='{id}'] .hollow")) == if stopped.has(id) { 1 } else { 0 }
+    expect (empty > 0) == stopped.has(id)
+    expect (moving == 0)
+      == (stopped.has(id) or (conduit.medium == :inlet and closed.has(conduit.to)))
+  }
+
+  for z in 0..dam.shape.slices.size {
+    expect looks(tab, "[role=tab]:nth-of-type({z + 1})").0
+      == stopped.sum(id => runs_in(dam, id, z).size)
+  }
+}
+
+test "a shut spillway is dry with no slice peeled, and makes no splash" {
+  plan = Dam(6).plan
+  id = plan.conduits.find_where(conduit => conduit.medium == :spillway) else panic("no spillway")
+  spillway = ".slice [data-conduit='{id}']"
+  tab = open_tab("/?dam=6")
+  expect looks(tab, spillway) == (0, 4) and tab.count(css("{spillway} [fill=white]")) == 1
+  work(tab, "Spillway gate", "Shut the gate")
+  expect tab.count(css("[data-lit]")) == route_of(plan, :part(plan.first_of(:spillway_gate))).size
+  tab.click("1. Turbine")
+  tab.click("Close")
+  expect looks(tab, spillway) == (1, 0) and tab.count(css("{spillway} [fill=white]")) == 0
+}
+
+test "a dry spillway runs level to the lip of the deck, and no further" {
+  dam = Dam(each(1..=12))
+  id = dam.plan.conduits.find_where(conduit => conduit.medium == :spillway)
+    else panic("no spillway")
+  lip_x = units(dam.shape.toe)
+  chute = up_to_lip(runs_of(dam, id)[0].points, lip_x)
+  expect chute.last() == Point(lip_x, -units(deck) - 10.0)
 }

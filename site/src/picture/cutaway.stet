@@ -75,7 +75,7 @@ view Contents(dam: Dam, z: Int, is_open: Bool) {
     if not is_open and conduit.medium is not :spillway | :power_line { continue }
     for i, run in runs_in(dam, id, z) key i {
       <Tappable thing={:conduit(id)}>
-        <ConduitRun dam={dam} medium={conduit.medium} run={run}/>
+        <ConduitRun dam={dam} medium={conduit.medium} run={run} flow={reader.flow(id)}/>
       </Tappable>
     }
   }

@@ -3,6 +3,7 @@
 pub const steel: Literal = "#9aa7b4"
 pub const wood: Literal = "#c08f55"
 pub const water: Literal = "#62b9e3"
+pub const drained: Literal = "#f1eee8"
 pub const red: Literal = "#d5503c"
 pub const yellow: Literal = "#f6c344"
 

@@ -95,7 +95,11 @@ view Glow(dam: Dam, id: Int) {
     <g data-lit={id} fill="none" stroke={glow_of(dam.plan.conduits[id].medium)}>
       <path class="halo" d={line}/>
       <path class="beam" d={line}/>
-      <path class="flecks" d={line} stroke="white" stroke-width="1.8"/>
+      match reader.flow(id) {
+        :moving => <path class="flecks" d={line} stroke="white" stroke-width="1.8"/>
+        :still => {}
+        :empty => <path class="hollow" d={line}/>
+      }
     </g>
   </Tappable>
 }
@@ -106,6 +110,8 @@ view LitRuns(dam: Dam, id: Int, z: Int) {
 
   if medium is :wire | :power_line or (z != reader.front and medium != :ladder) { return }
   for i, run in runs_in(dam, id, z) key i {
-    <Tappable thing={:conduit(id)}><ConduitRun dam={dam} medium={medium} run={run}/></Tappable>
+    <Tappable thing={:conduit(id)}>
+      <ConduitRun dam={dam} medium={medium} run={run} flow={reader.flow(id)}/>
+    </Tappable>
   }
 }

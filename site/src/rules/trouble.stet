@@ -19,6 +19,15 @@ pub fn troubles_of(plan: Plan, closed: [Int], stopped: [Int], thing: Thing) -> L
   })
 }
 
+pub type Flow = moving | still | empty
+
+// The inlet of a shut gate hasn't stopped, since the lake still fills it, but its water is still.
+pub fn flow_in(plan: Plan, closed: [Int], stopped: [Int], id: Int) -> Flow {
+  if stopped.has(id) { return :empty }
+  conduit = plan.conduits[id]
+  if conduit.medium == :inlet and closed.has(conduit.to) { :still } else { :moving }
+}
+
 // How many parts have no power or no water. One that has neither counts once.
 pub fn count_losses(plan: Plan, stopped: [Int]) -> Int {
   plan
