@@ -227,6 +227,12 @@ h1 { margin: 0 auto 0 0; font-size: 1.9rem; font-weight: 700; }
 .depths { fill: url(#deep); stroke: #2c6b96; }
 .slice.peeled { transform: translate(-130px, 90px); opacity: 0; visibility: hidden; pointer-events: none; }
 .nameplate { font: italic 700 9px var(--font-heading); text-anchor: middle; fill: var(--ink); stroke: none; }
+.off-sign { font: 700 12px var(--font-sans); text-anchor: middle; fill: white; stroke: none; }
+.gloom { fill: #0b1630; opacity: 0.6; stroke: none; }
+.gloom.thin { opacity: 0.3; }
+.gloom ~ .nameplate { fill: white; }
+.lamps-out .lamp { fill: #4a4f57; }
+.lamps-out .display { visibility: hidden; }
 .reach { fill: none; stroke: transparent; stroke-width: 18; stroke-linecap: butt; }
 
 .veil { fill: #0b1f45; opacity: 0.74; stroke: none; pointer-events: none; }
@@ -260,6 +266,10 @@ h1 { margin: 0 auto 0 0; font-size: 1.9rem; font-weight: 700; }
   .riding { animation: ride ease-in-out infinite alternate; }
   .strolling { animation: stroll 9s linear infinite; }
   .leaping { animation: leap 3.2s linear infinite; }
+
+  /* Machines stop where they are. Fish and drips need no power. */
+  .stalled :is(.whirling, .turning, .rolling, .riding) { animation-play-state: paused; }
+  .lamps-out .blinking { animation: none; }
 }
 
 .flecks { stroke-dasharray: 7 11; stroke-linecap: round; }

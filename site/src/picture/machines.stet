@@ -1,33 +1,41 @@
 // The machines inside the dam. Each is drawn from its top left corner, at 20 units to a cell.
 import ./figures { Fish, Person }
-import ./props { Chamber, DangerSign, Dial, Lights, Wheel, red, steel, water, yellow }
+import ./props { Chamber, DangerSign, Dial, Lights, Wheel, drained, red, steel, water, yellow }
 
-pub view Intake() {
+pub view Intake(is_shut: Bool) {
+  top = if is_shut { 55 } else { 32 }
+
   <Chamber wall="#dcecf2" width={60} height={100}/>
   <path d="M0 48Q25 57 60 57V83Q25 83 0 92Z" fill="#3f9bd3"/>
-  <path class="flecks" d="M0 70H60M0 80H60" stroke="#c8ecfb" stroke-width="2"/>
+  if is_shut {
+    <rect x="37" y="56.5" width="23" height="27" fill={drained}/>
+  } else {
+    <path class="flecks" d="M0 70H60M0 80H60" stroke="#c8ecfb" stroke-width="2"/>
+  }
   <path d="M5 50V90M9 51V89M13 52V88" stroke-width="1.3"/>
-  <path d="M30 26V84M44 26V84M37 16V34" fill="none"/>
-  <rect x="31" y="32" width="12" height="30" fill={red}/>
-  <path d="M31 39h12m-12 8h12m-12 8h12"/>
+  <path d="M30 26V84M44 26V84M37 16V{top + 2}" fill="none"/>
+  <rect class="gate" x="31" y={top} width="12" height="30" fill={red}/>
+  <path d="M31 {top + 7}h12m-12 8h12m-12 8h12"/>
   <Wheel x={37} y={16} color={yellow}/>
   <Dial x={14} y={24}/>
 }
 
-pub view Turbine() {
+pub view Turbine(is_dry: Bool) {
   <Chamber wall="#c3d3da"/>
   <path
     d="M0 17H22Q30 9 50 9T84 12a18 18 0 0 1 0 35Q62 48 59 60H41Q38 45 22 43H0Z"
-    fill="#3f9bd3"
+    fill={if is_dry { drained } else { "#3f9bd3" }}
     stroke-width="1.5"
   />
-  <path
-    class="flecks"
-    d="M0 30H22M76 19q20 10 0 21"
-    fill="none"
-    stroke="#c8ecfb"
-    stroke-width="2.5"
-  />
+  if not is_dry {
+    <path
+      class="flecks"
+      d="M0 30H22M76 19q20 10 0 21"
+      fill="none"
+      stroke="#c8ecfb"
+      stroke-width="2.5"
+    />
+  }
   <rect x="45" width="10" height="20" fill={steel}/>
   <rect x="26" y="21" width="48" height="19" fill="#f3c969"/>
   <path class="whirling" d="M26 30.5H74" stroke="#a8741f" stroke-width="19"/>
@@ -66,12 +74,18 @@ pub view TurbineHall() {
   <Person x={162.0} y={96.0} coat="#4c86c6" hat="white" is_turned/>
 }
 
-pub view SpillwayGate() {
+pub view SpillwayGate(is_shut: Bool) {
   <Chamber wall="#dcecf2" width={80}/>
-  <path d="M0 27H22L30 41H80V59H0Z" fill={water} stroke="none"/>
-  <path class="flecks" d="M0 50H80" stroke="white" stroke-width="2.5"/>
-  <path d="M26 10 66 28 28 42M22 26 66 28" fill="none" stroke-width="2"/>
-  <path d="M25 8Q12 26 26 44l4-2Q19 26 29 10Z" fill={red}/>
+  if is_shut {
+    <path d="M0 27H22L26 48 36 59H0Z" fill={water} stroke="none"/>
+  } else {
+    <path d="M0 27H22L30 41H80V59H0Z" fill={water} stroke="none"/>
+    <path class="flecks" d="M0 50H80" stroke="white" stroke-width="2.5"/>
+  }
+  <g class="gate" transform={if is_shut { "rotate(-24 66 28)" }}>
+    <path d="M26 10 66 28 28 42M22 26 66 28" fill="none" stroke-width="2"/>
+    <path d="M25 8Q12 26 26 44l4-2Q19 26 29 10Z" fill={red}/>
+  </g>
   <Wheel x={66} y={28} size={0.8} color={yellow}/>
 }
 
@@ -87,20 +101,22 @@ pub view FishScreen() {
   </g>
 }
 
-pub view FuseBox() {
+pub view FuseBox(is_off: Bool) {
   <rect width="60" height="60" rx="3" fill="#7f8c99" stroke-width="1.5"/>
   <rect x="5" y="5" width="50" height="50" rx="2" fill="#dfe5ea"/>
-  <DangerSign x={17} y={15}/>
-  <Lights x={36} y={16}/>
+  if not is_off {
+    <DangerSign x={17} y={15}/>
+    <Lights x={36} y={16}/>
+  }
   for i in 0..8 {
     (x, y) = (11 + i % 4 * 10, 26 + i / 4 * 14)
     <rect x={x} y={y} width="7" height="11" rx="1" fill="#4a4f57"/>
     <rect
       x={x + 1}
-      y={y + 1}
+      y={if is_off { y + 6 } else { y + 1 }}
       width="5"
       height="4"
-      fill={if i % 3 == 0 { red } else { yellow }}
+      fill={if is_off { steel } else if i % 3 == 0 { red } else { yellow }}
       stroke="none"
     />
   }

@@ -14,7 +14,7 @@ pub view Entrance() {
   <Person x={49.0} y={60.0} size={0.8} coat="#4c86c6" is_turned/>
 }
 
-pub view Transformer() {
+pub view Transformer(is_dark: Bool) {
   <path d="M64 60 78 52V16L64 24Z" fill="#66808a"/>
   <path d="M2 24 16 16H78L64 24Z" fill="#a9c0c7"/>
   <rect x="2" y="24" width="62" height="36" fill="#87a3ad"/>
@@ -24,6 +24,7 @@ pub view Transformer() {
     stroke-width="1.5"
   />
   <DangerSign x={33} y={41}/>
+  if is_dark { <path class="gloom" d="M2 24 16 16H78V52L64 60H2Z"/> }
   for x in [22, 40, 58] {
     <path d="M{x} 20V2" stroke-width="2"/>
     <path d="M{x - 4} 7h8m-8 4h8m-8 4h8" stroke="#a8552f" stroke-width="2.5"/>
@@ -45,24 +46,26 @@ pub view Pylon() {
   <rect y="174" width="60" height="6" fill={steel}/>
 }
 
-pub view Town() {
+pub view Town(is_dark: Bool) {
+  glass: Literal = if is_dark { "#1c2740" } else { "#ffe37a" }
+
   <path d="M-6 120Q-8 70 20 66H112Q134 90 126 120 60 132-6 120Z" fill="#b3d08e" stroke="none"/>
   <path d="M3 100V6M-5 10H11M-3 18H9" stroke="#6b4a2b" stroke-width="2.5"/>
   <path d="M58 76V34h14V76Z" fill="#f7efe0"/>
   <path d="M56 34 65 12 74 34Z" fill="#5d7aa5"/>
-  <circle cx="65" cy="43" r="3.5" fill="#ffe37a"/>
-  <House x={22} y={80} wall="#f6d38b"/>
-  <House x={84} y={78} wall="#cfe3ef"/>
-  <House x={52} y={98} wall="#f3b8a6"/>
-  <House x={12} y={116} wall="#fbf5e6"/>
-  <House x={88} y={116} wall="#f6d38b"/>
+  <circle class="window" cx="65" cy="43" r="3.5" fill={glass}/>
+  <House x={22} y={80} wall="#f6d38b" glass={glass}/>
+  <House x={84} y={78} wall="#cfe3ef" glass={glass}/>
+  <House x={52} y={98} wall="#f3b8a6" glass={glass}/>
+  <House x={12} y={116} wall="#fbf5e6" glass={glass}/>
+  <House x={88} y={116} wall="#f6d38b" glass={glass}/>
 }
 
-view House(x: Int, y: Int, wall: Literal) {
+view House(x: Int, y: Int, wall: Literal, glass: Literal) {
   <g transform="translate({x} {y})">
     <rect y="-20" width="28" height="20" fill={wall}/>
     <path d="M-3-20 5-31H23L31-20Z" fill={red}/>
-    <path d="M3-15h6v7H3ZM19-15h6v7H19Z" fill="#ffe37a"/>
+    <path class="window" d="M3-15h6v7H3ZM19-15h6v7H19Z" fill={glass}/>
     <path d="M11.5 0V-11h5V0Z" fill="#8a6a3c"/>
   </g>
 }

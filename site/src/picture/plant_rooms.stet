@@ -47,14 +47,14 @@ pub view PumpRoom() {
   <Person x={81.0} is_turned/>
 }
 
-pub view SwitchRoom() {
+pub view SwitchRoom(is_off: Bool) {
   <Chamber wall="#fff0b8"/>
   for x in [7, 28, 49] {
     <rect x={x} y="16" width="20" height="40" fill="#8a98a6"/>
     <Dial x={x + 10} y={23}/>
     <Lights x={x + 6} y={31}/>
     <rect x={x + 7} y="37" width="6" height="13" fill="#4a4f57"/>
-    <path d="M{x + 10} 45l5-5" stroke={red} stroke-width="2.5"/>
+    <path d="M{x + 10} 45l5 {if is_off { 5 } else { -5 }}" stroke={red} stroke-width="2.5"/>
   }
   <DangerSign x={86} y={19}/>
   <Person x={79.0} is_turned/>

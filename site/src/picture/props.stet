@@ -31,9 +31,9 @@ pub view Wheel(x: Int, y: Int, size: F64 = 1.0, color: Literal = red) {
 }
 
 pub view Lights(x: Int, y: Int) {
-  <circle cx={x} cy={y} r="1.4" fill="#6ee07a" stroke="none"/>
-  <circle class="blinking" cx={x + 4} cy={y} r="1.4" fill="#ff5a48" stroke="none"/>
-  <circle cx={x + 8} cy={y} r="1.4" fill={yellow} stroke="none"/>
+  <circle class="lamp" cx={x} cy={y} r="1.4" fill="#6ee07a" stroke="none"/>
+  <circle class="lamp blinking" cx={x + 4} cy={y} r="1.4" fill="#ff5a48" stroke="none"/>
+  <circle class="lamp" cx={x + 8} cy={y} r="1.4" fill={yellow} stroke="none"/>
 }
 
 pub view DangerSign(x: Int, y: Int) {

@@ -5,8 +5,20 @@ import ./props { Chamber, Dial, Lights, Wheel, red, steel, water, wood, yellow }
 pub view ControlRoom() {
   <Chamber wall="#d6e6f5"/>
   <rect x="10" y="14" width="52" height="21" rx="1.5" fill="#22384a"/>
-  <path d="M14 27l6-7 5 9 6-11 5 7h5" fill="none" stroke="#6ee07a" stroke-width="1.2"/>
-  <path d="M47 31V24m5 7V19m5 12V26" stroke={yellow} stroke-width="3" stroke-linecap="butt"/>
+  <path
+    class="display"
+    d="M14 27l6-7 5 9 6-11 5 7h5"
+    fill="none"
+    stroke="#6ee07a"
+    stroke-width="1.2"
+  />
+  <path
+    class="display"
+    d="M47 31V24m5 7V19m5 12V26"
+    stroke={yellow}
+    stroke-width="3"
+    stroke-linecap="butt"
+  />
   <path d="M10 56V44l4-5H58l4 5V56Z" fill="#7f9db5"/>
   <Lights x={18} y={43}/>
   <Lights x={46} y={43}/>
