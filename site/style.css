@@ -208,9 +208,16 @@ h1 { margin: 0 auto 0 0; font-size: 1.9rem; font-weight: 700; }
 }
 
 @media (max-width: 56rem) and (orientation: portrait) {
-  .book { display: block; height: auto; min-height: 100dvh; }
-  .stage { position: sticky; top: 0; z-index: 1; height: min(80vw, 50dvh); }
+  .book { display: block; height: auto; min-height: 100dvh; --stage-height: min(80vw, 50dvh); }
+  .stage { position: sticky; top: 0; z-index: 1; height: var(--stage-height); }
   .panel { border-top: 1px solid var(--rule); border-left: 0; }
+
+  /* A gate's or a switch's button stays in sight under the picture, however far the page is scrolled. */
+  .panel, .caption { overflow-y: visible; }
+  .lever { position: sticky; top: var(--stage-height); background: var(--paper); }
+
+  /* On a journey the caption starts lower, where this would cover the stop's name. */
+  .panel:not(:has(.steps)) .lever { bottom: 0; }
 }
 
 /* The picture */
