@@ -177,7 +177,7 @@ h1 { margin: 0 auto 0 0; font-size: 1.9rem; font-weight: 700; }
 }
 
 .mention small { margin-left: auto; }
-.mention .mark { flex: none; padding: 0 0.4rem; border-radius: 0.4rem; background: var(--ink); color: white; font-size: 0.8rem; font-weight: 700; }
+.mention .mark { display: block; width: fit-content; margin-left: auto; padding: 0 0.4rem; border-radius: 0.4rem; background: var(--ink); color: white; font-weight: 700; }
 
 .hunt { display: grid; grid-template-columns: repeat(3, 1fr); column-gap: 0.4rem; padding-top: 0.7rem; border-top: 1px solid var(--rule); }
 .hunt h3 { grid-column: 1 / -1; }

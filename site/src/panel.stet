@@ -92,8 +92,10 @@ view Mentions(mentions: [Mention], if_none: Str) {
       " "
       <b>{name_of(reader.dam.plan, mention.part)}</b>
       " "
-      <small>"by {mention.medium.title.lower_ascii()}"</small>
-      if reader.stopped.has(mention.conduit) { " " <span class="mark">"stopped"</span> }
+      <small>
+        "by {mention.medium.title.lower_ascii()}"
+        if reader.stopped.has(mention.conduit) { <span class="mark">" stopped"</span> }
+      </small>
     </button>
   }
 }
