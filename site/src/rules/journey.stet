@@ -2,7 +2,9 @@
 import ./catalog { Kind, Medium, System }
 import ./plan { Plan, Thing }
 import ./route { flows_into, ids_where }
-import ./supply { stopped_in }
+import ./supply { is_supplied, living_things_get_through, stopped_in }
+
+part proofs/journey
 
 // The stops are a part, a conduit that leaves it, the part that this reaches, and so on. `closed`
 // has the gates that are shut and the switches that are off.
@@ -51,6 +53,7 @@ pub fn journey_of(plan: Plan, closed: [Int], system: System) -> List<Thing>? {
     :salmon => up_and_back(plan)
   }
 
+  proof way_runs(plan, closed, system, legs)
   stops_along(plan, legs)
 }
 
@@ -107,6 +110,10 @@ fn stops_along(plan: Plan, legs: [Int]) -> List<Thing> {
     result[2 * i + 1] == :conduit(legs[i]) and result[2 * i + 2] == :part(plan.conduits[legs[i]].to)
   }
 
+  claim every id: Int {
+    if result.has(:conduit(id)) { legs.has(id) }
+  }
+
   var stops: List<Thing> = [:part(plan.conduits[legs[0]].from)]
   for leg in legs { stops.extend([:conduit(leg), :part(plan.conduits[leg].to)]) }
 
@@ -115,18 +122,46 @@ fn stops_along(plan: Plan, legs: [Int]) -> List<Thing> {
 
 // Returns the penstock of the lowest-numbered turbine that's running.
 fn first_running_penstock(plan: Plan, closed: [Int]) -> Int? {
+  claim match result {
+    none => every part in 0..plan.parts.size {
+      not is_running_turbine(plan, stopped_in(plan, closed), part)
+    }
+    some(id) => is_running_penstock(plan, closed, id)
+      and is_first_running_turbine(plan, stopped_in(plan, closed), :part(plan.conduits[id].to))
+  }
+
   stopped = stopped_in(plan, closed)
   running = ids_where(plan, id => plan.conduits[id].medium == :penstock and not stopped.has(id))
   running.min_by(id => plan.conduits[id].to)
 }
 
+spec fn is_running_penstock(plan: Plan, closed: [Int], id: Int) -> Bool {
+  0 <= id < plan.conduits.size
+    and plan.conduits[id].medium == :penstock
+    and not stopped_in(plan, closed).has(id)
+}
+
 fn lake_to_river(plan: Plan, penstock: Int) -> List<Int> {
+  proved require 0 <= penstock < plan.conduits.size and plan.conduits[penstock].medium == :penstock
+  claim result.size == 3 and is_way(plan, :water, result) and result[1] == penstock
+  claim plan.conduits[result[0]].medium == :inlet
+    and is_a(plan, :part(plan.conduits[result[0]].from), :lake)
+  claim ends_with(plan, result[2], :tailrace, :river)
+
   inlet = plan.conduits.find_where(conduit => conduit.feeds(plan.conduits[penstock]))
     else panic("the plan lays no penstock without an inlet")
   [inlet, penstock, leg_after(plan, penstock, :tailrace, :river)]
 }
 
 fn turbine_to_town(plan: Plan, penstock: Int) -> List<Int> {
+  proved require 0 <= penstock < plan.conduits.size
+  claim result.size == 4 and is_way(plan, :power, result)
+  claim plan.conduits[result[0]].from == plan.conduits[penstock].to
+  claim ends_with(plan, result[0], :shaft, :turbine_hall)
+    and ends_with(plan, result[1], :cable, :transformer)
+  claim ends_with(plan, result[2], :cable, :pylon)
+    and ends_with(plan, result[3], :power_line, :town)
+
   shaft = leg_after(plan, penstock, :shaft, :turbine_hall)
   to_transformer = leg_after(plan, shaft, :cable, :transformer)
   to_pylon = leg_after(plan, to_transformer, :cable, :pylon)
