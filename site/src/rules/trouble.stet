@@ -2,11 +2,18 @@
 import ./catalog { Medium }
 import ./plan { Plan, Thing }
 import ./route { ids_where }
-import ./supply { control_of }
+import ./supply { control_of, is_supplied, stopped_in }
+
+part trouble_claims
+part proofs/trouble
 
 pub type Trouble = shut | off | no_power | no_water | stopped
 
 pub fn troubles_of(plan: Plan, closed: [Int], stopped: [Int], thing: Thing) -> List<Trouble> {
+  claim every trouble: Trouble {
+    result.has(trouble) == is_true_of(plan, closed, stopped, thing, trouble)
+  }
+
   Trouble.all.filter(trouble => match thing {
     :conduit(id) => trouble == :stopped and stopped.has(id)
     :part(part) => match trouble {
@@ -30,16 +37,23 @@ pub fn flow_in(plan: Plan, closed: [Int], stopped: [Int], id: Int) -> Flow {
 
 // How many parts have no power or no water. One that has neither counts once.
 pub fn count_losses(plan: Plan, stopped: [Int]) -> Int {
+  claim result == range_list(0, plan.parts.size)
+    .count(part => is_unpowered(plan, stopped, part) or is_dry(plan, stopped, part))
+
   plan
     .parts_where(_ => true)
     .count(part => has_lost_power(plan, stopped, part) or has_lost_water(plan, stopped, part))
 }
 
 fn has_lost_power(plan: Plan, stopped: [Int], part: Int) -> Bool {
+  claim result == is_unpowered(plan, stopped, part)
+
   has_lost(plan, stopped, part, medium => medium.system == :power)
 }
 
 fn has_lost_water(plan: Plan, stopped: [Int], part: Int) -> Bool {
+  claim result == is_dry(plan, stopped, part)
+
   has_lost(plan, stopped, part, medium => medium is :penstock | :water_pipe)
 }
 
