@@ -7,11 +7,13 @@ import ./picture/markers { check_markers }
 import ./picture/trip { check_trips }
 import ./rules/hideouts { check_hideouts }
 import ./rules/journey { check_journeys }
+import ./rules/supply { check_supply }
 import ./words { check_explanations }
 
 pub fn inspect(seed: Seed) {
   dam = Dam(seed)
   check_dam(dam)
+  check_supply(dam.plan)
   check_journeys(dam.plan)
   check_trips(dam)
   check_hideouts(dam)

@@ -19,9 +19,10 @@ fn outage(plan: Plan, closed: [Str]) -> (List<Text>, Int) {
   (names.sorted(), stopped.count(conduit => conduit.medium == :wire))
 }
 
-test "with everything open and on, everything runs" {
-  expect stopped_in(Dam(each(1, 2, 3, 6)).plan, []).is_empty()
-}
+test "with everything open and on, everything runs" { check_supply(Dam(each(1, 2, 3, 6)).plan) }
+
+// The proofs take it that the filter and the pumps have wires. Without, they'd be stopped here.
+pub fn check_supply(plan: Plan) { expect stopped_in(plan, []).is_empty() }
 
 test "the front intake gate stops five conduits, and its inlet isn't one of them" {
   (names, wires) = outage(Dam(6).plan, ["Intake gate 1"])
