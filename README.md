@@ -27,8 +27,8 @@ To run it you need Node 22.15 or later, and some tests need Chromium.
 
 ## What stops
 
-A *conduit* is any pipe, cable or passage. The gates and switches work without power, and a gate that
-loses power stays as it was set.
+A *conduit* is any pipe, cable or passage. The gates and switches work without power, and a gate
+that loses power stays as it was set.
 
 - The lake and the drip galleries always give water, and a shut gate passes none.
 - A turbine gives power only while its penstock runs.
@@ -44,13 +44,6 @@ has stopped. While anything is shut or off, a notice counts the parts without po
 
 The water and the power go by the lowest-numbered turbine that's running, and don't set out if none
 is. Changing a setting ends a journey, and leaves its stop picked.
-
-These must always hold:
-
-- A conduit runs exactly when those rules supply it, whatever order the controls were worked in.
-  With everything open and on, everything runs.
-- From anything that has stopped, the marks lead back to a shut gate or a switch that's off.
-- No journey uses a stopped conduit.
 
 ## The rules
 
@@ -108,10 +101,25 @@ It's proved that the route of any part or conduit has every conduit that leads t
 however far off, and no other. Its parts are just the ends of those conduits, and the search for it
 always ends.
 
-**A journey gets right through the dam.** It's proved that each conduit on it belongs to its system,
-and joins the stops on either side. Water goes from the lake by a turbine to the river, power from a
-turbine to the town, people from an entrance to a turbine hall, and salmon from the river to the
-lake and back.
+**A conduit runs exactly when the rules under "What stops" supply it.** That's proved of every plan
+and every setting, against a second account in `rules/supply_claims.stet`. It's also proved that the
+order of the controls makes no difference, that shutting or switching off never starts anything, and
+that a ring of wires can't keep itself alive. That each button changes its own part's setting, and
+no other, is only tested.
+
+**From anything that has stopped, the marks lead back to a shut gate or a switch that's off.** With
+everything open and on, everything runs. Both are proved of every plan whose filter and pump room
+each have a wire. That every dam has those wires is only tested, by the inspection below. It's
+proved which of the five troubles each thing has, that each line of a caption stands for its own
+conduit, and that the notice's number counts each part without power or water once. The words for
+those, and the marks on the page, are only tested.
+
+**A journey gets right through the dam, and uses no stopped conduit.** It's proved that each conduit
+on it is running, belongs to its system, and joins the stops on either side. Water goes from the
+lake by the lowest-numbered running turbine to the river, power from that turbine to the town,
+people from an entrance to a turbine hall, and salmon from the river to the lake and back. Only the
+water and the power are ever refused, and just when no turbine runs. That a change of setting ends a
+journey that's under way is only tested.
 
 **The strays hide apart.** It's proved that each of the three is given a room, and no two are in the
 same slice.
@@ -122,9 +130,10 @@ same slice.
 one, and it panics after a hundred. A layout that the plan refuses panics too, and so do a missing
 journey and too few rooms to hide in. `site/src/inspection.tests` rules those out for 200 seeds. It
 also checks that the rooms and tunnels are inside the concrete, that no gallery, wire or pipe is
-missing, that each conduit's line keeps to its own cells and shows no water climbing unpushed, and
-that no two of a caption's numbers touch. `slow/every_seed.sh` runs the same inspection on all
-99,999, so run it after a change to the builder, the rules or where the numbers go.
+missing, that the water and the power can go by each turbine, that each conduit's line keeps to its
+own cells and shows no water climbing unpushed, and that no two of a caption's numbers touch.
+`slow/every_seed.sh` runs the same inspection on all 99,999, so run it after a change to the
+builder, the rules or where the numbers go.
 
 **That dams of six and of seven slices are both common.** Each has to be at least a quarter of the
 first 40.
@@ -137,6 +146,11 @@ the place of each pool, what a journey lights, and the route, caption and number
 conduit. They check that what's picked is on top, and that the keyboard reaches each stray.
 Dragging, pinching, the wheel and what's on top are tried only in Chromium.
 
+**How what has stopped looks.** In dam 6, the tests read back which conduits are empty or still in
+each slice, on the lit route and in the thumbnails, and the dim rooms, the gates, the switches and
+the town. They check that a stopped machine has the class that pauses it, but can't watch it move.
+On a 390 by 700 phone, they tap every gate and switch of dams 1 and 6, and see its button.
+
 ## Limits
 
 - The slices stay together, so lit parts from different slices can cover each other. What's picked
@@ -148,7 +162,7 @@ Dragging, pinching, the wheel and what's on top are tried only in Chromium.
 
 | In site/src | Has |
 |-|-|
-| rules/ | The plan, the water's flow, the ladder's levels, captions, routes, journeys and hideouts, with their claims |
+| rules/ | The plan, the water's flow, the ladder's levels, captions, routes, what stops, journeys and hideouts, with their claims |
 | rules/proofs/ | The lemmas behind some of those |
 | build/ | The builder, which starts in dam.stet, and the claims about a dam's own ladder |
 | picture/ | The SVG, which starts in cutaway.stet |
@@ -160,12 +174,20 @@ to the builder can give those seeds other layouts.
 
 The page uses Stet's look, icons, tabs, shortcuts and extra/zoomable. It leaves out combobox, since
 a child who can't spell "turbine" can still pick it from a plain list; tree_view, since a part can
-be fed by several others; tooltips, since a finger can't hover; and panes, since the panel has to
-drop under the picture on a phone.
+be fed by several others; tooltips, since a finger can't hover; toasts, since the notice has to
+stay until everything is on again; and panes, since the panel has to drop under the picture on a
+phone.
 
 ## Where the brief was silent
 
 - People "feed" a room by the gallery that leads in from an entrance.
 - The pump room stands a row below the lowest floor, so that its drains can pass each other.
 - Concrete, rock and sky have no route, so a tap on them puts the light out.
+- A shut gate's inlet is still, but hasn't stopped, so it has no mark.
+- Any part without power goes dim, and not just a room, except for the pylon and the town. A switch
+  that's off but has power stays bright, and has a sign that says OFF.
+- A dry spillway ends at the edge of the deck. Its lit route still goes on to the river.
+- "Open an intake gate first." leaves the caption and any other journey as they were. It goes when
+  something else is picked or a setting changes.
+- A journey that a setting ends leaves the camera where it is.
 - The page is always light, like paper, and holds still if the device asks for less motion.
