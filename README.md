@@ -11,8 +11,8 @@ them. It's HTML and SVG, written in Stet, whose pages are experimental.
   "Look up a part" reaches all of them without a pointer.
 - **Follow** the water, the power, the people or the salmon, and the page zooms and peels along
   their way, stop by stop.
-- **Shut** a gate, or **switch off** the switch room or a fuse box, by the button in its caption, and
-  see what stops. Settings last until another dam or a reload.
+- **Shut** a gate, or **switch off** the switch room or a fuse box, by the button in its caption,
+  and see what stops. Settings last until another dam or a reload.
 - **Find** the cat, the duck and the frog. Tap one, or press its button in its room's caption. Finds
   outlast a reload, but not the tab.
 - **New dam** picks another seed, from 1 to 99999. It's in the address, as in `/?dam=42`.
