@@ -15,6 +15,7 @@ them. It's HTML and SVG, written in Stet, whose pages are experimental.
   and see what stops. Settings last until another dam or a reload.
 - **Find** the cat, the duck and the frog. Tap one, or press its button in its room's caption. Finds
   outlast a reload, but not the tab.
+- **Choose** the kind of salmon, in the welcome or in the fish ladder's caption.
 - **New dam** picks another seed, from 1 to 99999. It's in the address, as in `/?dam=42`.
 
 To run it you need Node 22.15 or later, and some tests need Chromium.
@@ -24,6 +25,25 @@ To run it you need Node 22.15 or later, and some tests need Chromium.
     stet prove
     slow/every_seed.sh  # inspects every dam, in about half an hour on four cores
     stet release        # writes the site to site/dist
+
+## Which salmon
+
+**A question for the owner: should a ladder get more pools for a weaker salmon?** The ticket lets
+any kind be chosen, but the brief says that no step exceeds a salmon's leap, and a ladder is built
+for its dam's own kind. Dam 6 has a step of 127 cm, which only a Chinook can leap. More pools need
+more room, and would move the rooms and pipes that a child has picked, shut or searched. So for now
+the dam stays as it is, and a kind that can't climb it can't be chosen. Of the first 3,000 dams,
+20% take pink salmon, 45% sockeye, 71% coho and all of them Chinook.
+
+- A kind can be chosen just when it can leap the ladder's tallest step. The chooser lists the others
+  grayed out, says why, and names dam 2, which every kind can climb.
+- The choice sets the color of every grown salmon and the sentence about the leap, and nothing else.
+  Young salmon stay silver.
+- It's in the address, as in `/?dam=2&salmon=coho`, and adds no step for Back. Choosing the dam's own
+  kind takes it out.
+- The words are `pink`, `sockeye`, `coho` and `chinook`. With any other word, with none, or with a
+  kind that can't climb, the dam has its own kind, and the address is left as it was typed.
+- Another dam starts with its own kind. "Build" with the same number changes nothing.
 
 ## What stops
 
