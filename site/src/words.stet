@@ -16,7 +16,7 @@ pub fn explain(dam: Dam, thing: Thing) -> Text {
 pub fn ladder_facts(dam: Dam) -> Text {
   ladder = dam.fishway.ladder
   "There are {ladder.pool_count()} pools to climb, and the tallest step is {ladder.tallest_step()} cm. "
-    + "The {dam.salmon.title} here can leap {ladder.leap} cm."
+    + "The {dam.salmon.title} here can leap {dam.salmon.leap} cm."
 }
 
 pub table about_losses(parts: Int) -> Text {

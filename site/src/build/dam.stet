@@ -17,15 +17,39 @@ pub type Seed = Int where 1 <= it <= last_seed, "Try a whole number from 1 to 99
 pub type Dam {
   pub readonly seed: Seed,
   pub readonly name: Text,
+  // The kind that the seed gives, and the kind that's swimming now.
+  pub readonly own_salmon: Salmon,
   pub readonly salmon: Salmon,
   pub readonly shape: Shape,
   pub readonly plan: Plan,
   pub readonly fishway: Fishway,
 }
   // The ladder is made for this dam's own water and salmon, and its pools are those in the plan.
-  claim @fishway.suits(@shape, @salmon.leap)
+  claim @fishway.suits(@shape, @own_salmon.leap)
   claim @fishway.is_built_in(@plan)
+  claim @fishway.ladder.can_be_climbed_by(@salmon)
   claim has_open_water(@plan, @shape)
+
+// Puts the wanted kind in the water. If there's none, or it couldn't get up the ladder, the dam has
+// its own kind.
+pub fn Dam.stock(edit self, wanted: Salmon?) {
+  claim every kind: Salmon {
+    if wanted == kind {
+      @salmon == (if @fishway.ladder.can_be_climbed_by(kind) { kind } else { @own_salmon })
+    }
+  }
+
+  claim if wanted is none { @salmon == @own_salmon }
+
+  // The dam itself stays as it was.
+  claim @seed == old @seed and @name == old @name and @own_salmon == old @own_salmon
+  claim @shape == old @shape and @plan == old @plan and @fishway == old @fishway
+
+  @salmon = match wanted {
+    some(kind) if @fishway.ladder.can_be_climbed_by(kind) => kind
+    else => @own_salmon
+  }
+}
 
 // From the dam's own river, by each of its pools to its own lake, its salmon can leap every step.
 pub proof fn salmon_can_climb(dam: Dam) {
@@ -68,7 +92,7 @@ const second_words: List<Text> = [
 // A layout that runs out of room is thrown away for the seed's next one. One that the plan refuses
 // is a bug in the builder, which trying again would hide.
 pub fn Dam.new(seed: Seed) -> Dam {
-  claim result.seed == seed
+  claim result.seed == seed and result.salmon == result.own_salmon
 
   for attempt in 0..most_attempts {
     return attempt_dam(seed, attempt) catch e {
@@ -91,7 +115,7 @@ fn attempt_dam(seed: Seed, attempt: Int) -> Dam {
   fishway = add_fishway(edit works, edit rng, salmon.leap)
   add_rooms(edit works, edit rng)
   add_services(edit works)
-  Dam { seed, name, salmon, shape: works.shape, plan: works.plan, fishway }
+  Dam { seed, name, own_salmon: salmon, salmon, shape: works.shape, plan: works.plan, fishway }
 }
 
 fn pick<T: Copy>(edit rng: Rng, choices: [T]) -> T { choices[rng.below(choices.size)] }

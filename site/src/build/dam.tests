@@ -14,6 +14,26 @@ test "a dam keeps the rules, when they're counted cell by cell" {
   check_dam(Dam(each(1, 2, 3, 4, 5, 6, 7, 8, 9, 10, 404, 31_337, last_seed)))
 }
 
+// The tallest steps are 90 cm in dam 2, 106 in dam 4, 120 in dam 5 and 122 in dam 1.
+test "a dam takes any kind that can climb its ladder, and otherwise goes back to its own" {
+  (seed, swimming): (Seed, List<Salmon>) = each(
+    (2, [:pink, :sockeye, :coho, :chinook]),
+    (4, [:sockeye, :sockeye, :coho, :chinook]),
+    (5, [:coho, :coho, :coho, :chinook]),
+    (1, [:chinook, :chinook, :chinook, :chinook]),
+  )
+  var dam = Dam(seed)
+  for i, kind in Salmon.all {
+    dam.stock(Salmon.chinook)
+    dam.stock(kind)
+    expect dam.salmon == swimming[i]
+    check_ladder(dam)
+  }
+
+  dam.stock(none)
+  expect dam == Dam(seed)
+}
+
 // A layout that doesn't fit is dropped without a word, so a size of dam could die out unnoticed.
 test "dams of six and of seven slices are both common" {
   set_time_limit(120s)

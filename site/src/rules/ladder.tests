@@ -16,3 +16,8 @@ test "the steps are even to within a centimeter" (rise: u8, leap: Leap) {
     expect ladder.levels[i] - ladder.levels[i - 1] >= ladder.tallest_step() - 1
   }
 }
+
+test "a salmon can climb steps as tall as its leap, whatever leap they were built for" {
+  expect Ladder(0, 330, 130).can_be_climbed_by(:sockeye)
+  expect not Ladder(0, 331, 130).can_be_climbed_by(:sockeye)
+}
