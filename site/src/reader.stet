@@ -6,6 +6,7 @@ import ./picture/course { halfway_along, spot_of }
 import ./rules/caption { caption_of }
 import ./rules/catalog { System }
 import ./rules/journey { journey_of }
+import ./rules/ladder { Salmon }
 import ./rules/plan { Thing }
 import ./rules/route { ids_where, is_at, parts_along, route_of }
 import ./rules/supply { stopped_in }
@@ -19,7 +20,7 @@ pub data Journey { system: System, stops: List<Thing>, at: Int }
 
 type Focus = whole_dam | thing(Thing) | journey(Journey)
 
-pub var dam = Dam(seed_in_address())
+pub var dam = dam_in_address()
 
 // The slice that shows. All those before it have been peeled away.
 pub var front = 0
@@ -64,11 +65,23 @@ fn seed_in_address() -> Seed {
   Seed.of(number) else first_seed
 }
 
+fn salmon_in_address() -> Salmon? { Salmon.from_name(try router.query("salmon")) }
+
+fn dam_in_address() -> Dam {
+  var built = Dam(seed_in_address())
+  built.stock(salmon_in_address())
+  built
+}
+
 task follow_address {
   restart on router.url
 
-  if seed_in_address() == @dam.seed { return }
-  @dam = Dam(seed_in_address())
+  if seed_in_address() == @dam.seed {
+    @dam.stock(salmon_in_address())
+    return
+  }
+
+  @dam = dam_in_address()
   @front = 0
   @last_front = 0
   @focus = :whole_dam
