@@ -141,6 +141,11 @@ h1 { margin: 0 auto 0 0; font-size: 1.9rem; font-weight: 700; }
 .caption section { margin-bottom: 1rem; }
 .facts { margin: 0.4rem 0 1rem; font: 1.15rem/1.4 var(--font-heading); }
 
+.chooser { margin: -0.4rem 0 1rem; }
+.chooser label { display: flex; flex-direction: row; align-items: center; gap: 0.5rem; white-space: nowrap; }
+.chooser select { width: auto; }
+.chooser small { display: block; margin-top: 0.3rem; }
+
 .lever { padding: 0.3rem 0; }
 .lever button { width: 100%; }
 .trouble { margin: 0.3rem 0 0; font: 700 1.15rem/1.3 var(--font-heading); color: #9c2f1a; }

@@ -9,6 +9,7 @@ import ./reader
 import ./rules/caption { Mention, caption_of, name_of }
 import ./rules/grid { cell_centimeters }
 import ./rules/plan { Thing }
+import ./salmon { SalmonChooser }
 import ./words { about_trouble, explain, ladder_facts }
 
 pub view Panel() {
@@ -45,6 +46,7 @@ view Welcome() {
     "It stands {dam.shape.crest * cell_centimeters / 100} meters tall, and hides {turbines} turbines and a fish ladder. "
     {ladder_facts(dam)}
   </p>
+  <SalmonChooser/>
   <ul class="hints">
     <li><Icon name={icons.pointer}/><span><b>"Tap"</b>" anything to light up its route."</span></li>
     <li><Icon name={icons.layers}/><span><b>"Peel"</b>" a slice to see what's behind."</span></li>
@@ -69,6 +71,7 @@ view ThingCaption(thing: Thing) {
   if thing is :part(id) { <Lever part={id}/> }
   for trouble in reader.troubles(thing) { <p class="trouble">{about_trouble(trouble)}</p> }
   <p class="facts">{explain(reader.dam, thing)}</p>
+  if thing is :conduit(id) and reader.dam.plan.conduits[id].medium == :ladder { <SalmonChooser/> }
   if thing is :part(id) { <Sighting room={id}/> }
   <section class="fed-by">
     <h3>"What feeds it"</h3>

@@ -98,6 +98,15 @@ pub fn visit_another() {
   visit((@dam.seed + Random.below(last_seed - 1)) % last_seed + 1)
 }
 
+// The dam follows the address, so the two can't disagree.
+pub fn choose(salmon: Salmon) {
+  if salmon == @dam.own_salmon {
+    router.replace("/?dam={@dam.seed}")
+  } else {
+    router.replace("/?dam={@dam.seed}&salmon={salmon.name}")
+  }
+}
+
 pub fn peel_to(slice: Int) {
   if slice == @front or not (0 <= slice < @depth) { return }
   @last_front = @front

@@ -1,7 +1,11 @@
 import test_tabs { BrowserTab, css, open_tab }
-import ./rules/ladder { Salmon }
+import ./controls { look_up }
+import ./words { gentle_dam }
 
 with test_tabs
+
+const chooser = "Kind of salmon"
+const fish_ladder = "Fish ladder from Counting window to Lake"
 
 // Every grown salmon is filled with the color of the group that's round the whole picture.
 const painted = css(".cutaway [color]")
@@ -18,9 +22,14 @@ fn sentence_for(kind: Salmon) -> Str {
 fn facts(tab: BrowserTab) -> Text { tab.texts(css(".facts"))[0] }
 
 fn check_swimming(tab: BrowserTab, kind: Salmon) {
+  expect tab.value(chooser) == kind.name
   expect facts(tab).ends_with(sentence_for(kind))
   expect tab.count(painted) == 1 and tab.attribute(painted, "color") == "{kind.color}"
 }
+
+fn choose(tab: BrowserTab, label: Str) { tab.type(chooser, label) }
+
+fn color_in(seed: Int) -> Text? { open_tab("/?dam={seed}").attribute(painted, "color") }
 
 fn build(tab: BrowserTab, seed: Int) {
   tab.type("Dam no.", "{seed}")
@@ -68,4 +77,48 @@ test "no address puts a salmon under a step that it can't leap" {
   tab = open_tab(address)
   check_swimming(tab, own)
   expect tab.address() == address
+}
+
+test "choosing a kind changes the sentence, the color and the address, but not the ladder" {
+  tab = open_tab("/?dam=2")
+  steps = "There are 40 pools to climb, and the tallest step is 90 cm."
+  expect tab.texts(css(".chooser option")) == ["Pink", "Sockeye", "Coho", "Chinook"]
+  check_swimming(tab, :pink)
+  expect facts(tab).ends_with("{steps} The pink salmon here can leap 90 cm.")
+
+  choose(tab, "Coho")
+  check_swimming(tab, :coho)
+  expect facts(tab).ends_with("{steps} The coho salmon here can leap 120 cm.")
+  expect tab.attribute(painted, "color") == color_in(5)
+  expect tab.address() == "/?dam=2&salmon=coho"
+
+  choose(tab, "Pink")
+  check_swimming(tab, :pink)
+  expect tab.address() == "/?dam=2"
+}
+
+test "the kinds that can't climb the ladder are grayed out, with the reason" {
+  (seed, grayed, listed): (Int, List<Text>, Text) = each(
+    (4, ["Pink"], "Pink"),
+    (5, ["Pink", "Sockeye"], "Pink and Sockeye"),
+    (6, ["Pink", "Sockeye", "Coho"], "Pink, Sockeye and Coho"),
+  )
+  tab = open_tab("/?dam={seed}")
+  if each(false, true) { look_up(tab, fish_ladder) }
+  expect tab.texts(css(".chooser option")) == ["Pink", "Sockeye", "Coho", "Chinook"]
+  expect tab.texts(css(".chooser option[disabled]")) == grayed
+  expect tab.texts(css(".chooser small"))
+    == ["The steps here are too tall for {listed}. Every kind can climb dam 2."]
+
+  build(tab, gentle_dam)
+  expect tab.count(css(".chooser option[disabled], .chooser small")) == 0
+}
+
+test "the chooser is just under the sentence, in the welcome and the ladder's caption alone" {
+  tab = open_tab("/?dam=2")
+  expect tab.count(css(".facts + .chooser")) == 1
+  look_up(tab, fish_ladder)
+  expect tab.count(css(".facts + .chooser")) == 1
+  look_up(tab, each("Counting window", "Fish entrance from River to Counting window"))
+  expect tab.count(css(".chooser")) == 0
 }

@@ -1,6 +1,7 @@
 // What each thing is for. A sentence may name another part only if the two are always joined.
 import ./build/dam { Dam }
 import ./rules/catalog { Kind, Medium }
+import ./rules/ladder { Salmon }
 import ./rules/plan { Thing }
 import ./rules/trouble { Trouble }
 
@@ -17,6 +18,18 @@ pub fn ladder_facts(dam: Dam) -> Text {
   ladder = dam.fishway.ladder
   "There are {ladder.pool_count()} pools to climb, and the tallest step is {ladder.tallest_step()} cm. "
     + "The {dam.salmon.title} here can leap {dam.salmon.leap} cm."
+}
+
+// Its own salmon are pink, which leap the least.
+pub const gentle_dam = 2
+
+pub fn about_too_steep(kinds: [Salmon]) -> Text {
+  require not kinds.is_empty()
+
+  labels = kinds.map(kind => kind.label)
+  last = labels.size - 1
+  listed = if last == 0 { "{labels[0]}" } else { "{labels[..last].join(", ")} and {labels[last]}" }
+  "The steps here are too tall for {listed}. Every kind can climb dam {gentle_dam}."
 }
 
 pub table about_losses(parts: Int) -> Text {

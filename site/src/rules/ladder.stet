@@ -4,11 +4,11 @@ pub type Height = Int where 0 <= it <= 100_000
 pub type Leap = Int where 1 <= it <= 1000
 
 // The leaps are storybook figures for an easy jump, and not records.
-pub table Salmon | title: Str       | leap: Leap | color: Literal {
-  pink           | "pink salmon"    | 90         | "#ee9a9a"
-  sockeye        | "sockeye salmon" | 110        | "#dc4436"
-  coho           | "coho salmon"    | 120        | "#e2665a"
-  chinook        | "Chinook salmon" | 130        | "#e58358"
+pub table Salmon | label: Str | title: Str       | leap: Leap | color: Literal {
+  pink           | "Pink"     | "pink salmon"    | 90         | "#ee9a9a"
+  sockeye        | "Sockeye"  | "sockeye salmon" | 110        | "#dc4436"
+  coho           | "Coho"     | "coho salmon"    | 120        | "#e2665a"
+  chinook        | "Chinook"  | "Chinook salmon" | 130        | "#e58358"
 }
 
 // The ladder's claims take a leap from the table, and would hold for any. These are the owner's.
