@@ -39,8 +39,8 @@ the dam stays as it is, and a kind that can't climb it can't be chosen. Of the f
   grayed out, says why, and names dam 2, which every kind can climb.
 - The choice sets the color of every grown salmon and the sentence about the leap, and nothing else.
   Young salmon stay silver.
-- It's in the address, as in `/?dam=2&salmon=coho`, and adds no step for Back. Choosing the dam's own
-  kind takes it out.
+- It's in the address, as in `/?dam=2&salmon=coho`, and adds no step for Back. Choosing the dam's
+  own kind takes it out.
 - The words are `pink`, `sockeye`, `coho` and `chinook`. With any other word, with none, or with a
   kind that can't climb, the dam has its own kind, and the address is left as it was typed.
 - Another dam starts with its own kind. "Build" with the same number changes nothing.
@@ -107,6 +107,10 @@ salmon can leap. The pools begin at the counting window's wall, each is beside t
 end at the lake's wall, and the plan gives the ladder all their cells. That the outline has room for
 a whole number of pools is checked on every call.
 
+That holds for whichever kind is swimming. It's proved that a dam takes the kind that's asked for if
+it can leap every step, that it otherwise has its own, and that its name, outline, plan and ladder
+stay as they were. Reading the kind from the address and graying out the others are only tested.
+
 The leaps are proved to be 90 cm for pink salmon, 110 for sockeye, 120 for coho and 130 for Chinook.
 That the page gives those figures is only tested.
 
@@ -166,6 +170,11 @@ the place of each pool, what a journey lights, and the route, caption and number
 conduit. They check that what's picked is on top, and that the keyboard reaches each stray.
 Dragging, pinching, the wheel and what's on top are tried only in Chromium.
 
+**That the chooser, the sentence and the grown salmon agree.** All three read the dam's one kind.
+The tests read them back for each kind, in every slice of dam 2 and on a journey, and check that
+choosing keeps the slice, the zoom, the caption, a shut gate, a find and the keyboard's place. The
+chooser is the browser's own list, so they tap it on a phone, but can't tap in the list that opens.
+
 **How what has stopped looks.** In dam 6, the tests read back which conduits are empty or still in
 each slice, on the lit route and in the thumbnails, and the dim rooms, the gates, the switches and
 the town. They check that a stopped machine has the class that pauses it, but can't watch it move.
@@ -193,10 +202,10 @@ Some tests spell out dams 1 and 6, or need the parts that overlap in dams 1, 89 
 to the builder can give those seeds other layouts.
 
 The page uses Stet's look, icons, tabs, shortcuts and extra/zoomable. It leaves out combobox, since
-a child who can't spell "turbine" can still pick it from a plain list; tree_view, since a part can
-be fed by several others; tooltips, since a finger can't hover; toasts, since the notice has to
-stay until everything is on again; and panes, since the panel has to drop under the picture on a
-phone.
+a child who can't spell "turbine" can still pick it from a plain list; menus, since the four kinds
+of salmon need no markup; tree_view, since a part can be fed by several others; tooltips, since a
+finger can't hover; toasts, since the notice has to stay until everything is on again; and panes,
+since the panel has to drop under the picture on a phone.
 
 ## Where the brief was silent
 

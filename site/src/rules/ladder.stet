@@ -51,8 +51,7 @@ pub fn Ladder.new(river: Height, lake: Height, leap: Leap, wanted_pools: Height 
 
 pub fn Ladder.pool_count(self) -> Int { @levels.size - 2 }
 
-// What counts is the steps as they were built, which may be lower than the leap they were built
-// for.
+// This goes by the real steps, which may be lower than the leap that they were built for.
 pub fn Ladder.can_be_climbed_by(self, salmon: Salmon) -> Bool {
   claim result == every i in 1..@levels.size { @levels[i] - @levels[i - 1] <= salmon.leap }
 
