@@ -57,6 +57,9 @@ that loses power stays as it was set.
 - The water filter and the pump room pass water on only while they have power. Other parts pass it
   on while any reaches them.
 - Galleries and the salmon's ways never stop.
+- A part is without power when every shaft, cable, line and wire into it has stopped, and without
+  water when its penstock or water pipe has. Drains don't count, so the sewage works is never
+  without water.
 
 A stopped conduit is drawn empty and still, and a part without power is dim. A caption says whether
 its thing is shut, off, without power, without water or stopped, and marks each line whose conduit
@@ -67,24 +70,27 @@ is. Changing a setting ends a journey, and leaves its stop picked.
 
 ## The rules
 
-The proofs are about calls that return, and they stop before the picture: all that's drawn is only
-tested.
+A dam's *plan* is its list of parts and conduits, with the cells that each fills. The proofs are
+about the plan and what's worked out from it. Two things are only tested, for all the rules below:
+
+- That the page shows those answers, in the picture and in words, and that its controls work.
+- That a dam gets built at all, with no room or pipe missing.
 
 **Every conduit joins a real source to a real destination, and no two things share a cell.** The
-builder only proposes, and the plan checks each part and conduit as it's added. It's proved that
-these checks refuse no sound part or conduit in free cells, and that in every plan:
+plan checks each part and conduit as it's added, and refuses one that breaks a rule. It's proved
+that it refuses no others, and that in every plan:
 
 - Each conduit runs without a gap from a part that gives what it carries to one that takes it.
 - Each starts where its system begins, such as the lake or an entrance, or at a part that's already
   supplied. So nothing comes from nowhere, and power has no origin of its own.
 - No cell belongs to two conduits, two parts or one of each, and no conduit has a cell twice.
-- Every part fills a cell. A wide conduit's other cells join on to its path, and are at most two
-  steps from it.
+- Every part fills at least one cell. A wide conduit, such as a penstock, is all in one piece, and
+  spreads at most two cells from its path.
 
-The tables in `rules/catalog.stet` say what may join what. They're proved to agree with a second
-account in `rules/catalog_claims.stet`, so a change has to be made in both. It's also proved that
-only the filter can feed a tap, that a sink or a toilet can drain only to the sewage works, and that
-no gallery and no salmon's way can lead into a turbine.
+It's also proved that drinking water comes only from the filter, that a sink or a toilet drains only
+to the sewage works, and that no gallery and no salmon's way leads into a turbine. What may join
+what is written twice, in `rules/catalog.stet` and `rules/catalog_claims.stet`. The two are proved
+to agree, so a change has to be made in both.
 
 **No water climbs unless the lake or the pump room pushes it.** The plan checks this too, by the
 rule in `rules/flow.stet`, and it's proved that in every plan:
@@ -98,45 +104,39 @@ rule in `rules/flow.stet`, and it's proved that in every plan:
   that goes to the river meets it in its top row.
 - No tailrace or spillway rises, leaves by a roof or enters from beneath.
 
-The lake pushes inlets and penstocks, so no claim limits them. It's only tested that they never
-rise, and that the water in the fish entrance doesn't.
+It's only tested that the water never rises in an inlet, a penstock or the fish entrance.
 
-**No step of the ladder is more than a salmon's leap.** It's proved of every dam that from its
-river's level, by each of its pools to its lake's level, no step falls, or rises by more than its
-salmon can leap. The pools begin at the counting window's wall, each is beside the one before, they
-end at the lake's wall, and the plan gives the ladder all their cells. That the outline has room for
-a whole number of pools is checked on every call.
+**No step of the ladder is more than a salmon's leap.** It's proved of every step in every dam, from
+the river up to the lake, and so is that no step goes down. It's also proved that the pools run side
+by side from the counting window to the lake, and that nothing else is in their cells.
 
 That holds for whichever kind is swimming. It's proved that a dam takes the kind that's asked for if
-it can leap every step, that it otherwise has its own, and that its name, outline, plan and ladder
-stay as they were. Reading the kind from the address and graying out the others are only tested.
+that kind can leap every step, and otherwise has its own, and that choosing changes nothing else in
+the dam. The leaps are proved to be 90 cm for pink salmon, 110 for sockeye, 120 for coho and 130 for
+Chinook. Reading the kind from the address and graying out the others are only tested.
 
-The leaps are proved to be 90 cm for pink salmon, 110 for sockeye, 120 for coho and 130 for Chinook.
-That the page gives those figures is only tested.
-
-**Captions name exactly the parts that are connected.** It's proved that a part's two lists have
-just the parts that a conduit joins to it, each on the right side, and that a conduit's have its own
-two ends. Every line gives the right sort of conduit, no two parts share a name, and the list that
-numbers them in the picture has each of the caption's parts once, and no other. It's only tested
+**Captions name exactly the parts that are connected.** It's proved that "What feeds it" has just
+the parts with a conduit into this one, and "What it feeds" just those with a conduit from it. A
+conduit's caption has its own two ends. It's also proved that each line gives the right conduit,
+that no two parts share a name, and that each part in a caption gets one number. It's only tested
 that the sentence above the lists names no kind of part that isn't in them.
 
-**A tap lights the whole route.** That's everything upstream and downstream, as far as open water.
-It's proved that the route of any part or conduit has every conduit that leads to it or on from it,
-however far off, and no other. Its parts are just the ends of those conduits, and the search for it
-always ends.
+**A tap lights the whole route.** A route follows whatever comes into the tapped thing back to where
+it began, and whatever leaves it on to where it ends. It stops at the lake and the river. Along the
+way, water, power, people and salmon are kept apart, except that water becomes power at a turbine.
+So the filter's wire isn't on a water pipe's route, though that pipe stops without it. It's proved
+that a route has all those conduits, however far off, and the parts at their ends, and nothing else.
 
 **A conduit runs exactly when the rules under "What stops" supply it.** That's proved of every plan
-and every setting, against a second account in `rules/supply_claims.stet`. It's also proved that the
-order of the controls makes no difference, that shutting or switching off never starts anything, and
-that a ring of wires can't keep itself alive. That each button changes its own part's setting, and
-no other, is only tested.
+and every setting of the gates and switches. It's also proved that the order in which they're worked
+makes no difference, that shutting or switching off never starts anything, and that a ring of wires
+can't keep itself alive.
 
 **From anything that has stopped, the marks lead back to a shut gate or a switch that's off.** With
-everything open and on, everything runs. Both are proved of every plan whose filter and pump room
-each have a wire. That every dam has those wires is only tested, by the inspection below. It's
-proved which of the five troubles each thing has, that each line of a caption stands for its own
-conduit, and that the notice's number counts each part without power or water once. The words for
-those, and the marks on the page, are only tested.
+everything open and on, everything runs. Both are proved so long as the filter and the pump room
+each have a wire, and it's only tested that they do. It's proved which things are shut, off,
+stopped, without power or without water, and that the notice counts each part without power or water
+once.
 
 **A journey gets right through the dam, and uses no stopped conduit.** It's proved that each conduit
 on it is running, belongs to its system, and joins the stops on either side. Water goes from the
