@@ -50,3 +50,68 @@ welcome, so a reader has to scroll down to use it.
    nor the canteen. The route of the empty pipe from the filter to the canteen has no wire or fuse
    box on it. The "stopped" marks in the captions do lead back to the cause. README.md said that a
    route has "everything upstream and downstream", and now says where it ends.
+
+## 2027-01-08, a second look, at b7b56f7
+
+I found two small bugs, both in narrow windows. No rule of SPEC.md broke, and nothing panicked or
+was lost. The code hasn't changed since the review above, so its bug and its questions still stand.
+
+### What I tried
+
+The page was the released site, in Chromium, with touch emulated. I tried no other browser, no real
+phone and no screen reader.
+
+- `slow/every_seed.sh`: all 99,999 dams pass. The 200 in `inspection.tests` also pass as JavaScript.
+- About 3,200 quick random steps, on a laptop and a phone: taps, buttons, keys, the wheel, new dams,
+  Back and turning the screen. The caption, the index, the numbers, the slices and the journey's
+  controls always agreed.
+- The camera. At full zoom, "Look up a part" brings each part and conduit of dams 9 and 99999 into
+  the frame (I left out the lake and the river). In dam 9, the traveler is in sight at every stop of
+  every journey, in five windows from 390 by 700 to 2560 by 1080.
+- Tab, Shift+Tab and the shortcuts, also after the button that had the keyboard has gone.
+- The notice on eleven sizes of phone, and taps on the picture's numbers in three dams.
+- Dark mode, forced colors, less motion, large type, and leaving the site and coming back.
+- Memory stays level over 80 new dams. With the processor slowed four times, a pick took half a
+  second, and a new dam a second.
+
+### Bugs
+
+**1. In a narrow upright window, the keyboard goes to controls that are hidden behind the picture.**
+
+*Input:* open `/?dam=6` at 683 by 768, which is half of a laptop's screen. Press Tab until "Look up
+a part" has the keyboard, and then press Shift+Tab eight times.
+
+*The right answer:* each control comes into sight as the keyboard reaches it. The ticket says that
+the chooser works by keyboard, and a child can't use a list that they can't see.
+
+*What it did:* the page didn't scroll. Seven of the eight stops were wholly behind the picture:
+"Kind of salmon", the four "Follow the…" buttons, "Peel" and the row of slices. Nothing on the
+screen showed where the keyboard was. At 768 by 1024, an upright tablet, the same happens to all of
+those but the chooser. With Switch room picked, at 683 by 768 or 390 by 700, it also happens to the
+first four lines of the caption's lists. This differs from the earlier review's bug, since the
+caption doesn't change.
+
+**2. On a small phone on its side, the notice hides the whole dam.**
+
+*Input:* open `/?dam=6` at 568 by 320. Tap Intake gate 1, and then "Shut the gate".
+
+*The right answer:* the dam stays in sight, as it does at 640 by 360 and 667 by 331. The welcome
+says to shut a gate "and see what stops".
+
+*What it did:* "3 parts have lost power or water." came out one word to a line, and the notice took
+258 by 139 of the picture's 264 by 148 pixels. None of the dam showed, and the zoom buttons were
+covered too. The notice stays while anything is shut or off, so with Switch room off, the water's
+traveler was hidden at all seven stops. It's milder at 640 by 280, a larger phone with the browser's
+bars showing, where the notice covers the middles of 5 of the 19 parts in view.
+
+### For the owner to decide
+
+1. **Should a tap on a number in the picture pick the part that it stands for?** The numbers look
+   like those on the caption's buttons, but a tap goes through to whatever is behind. In dam 6 at
+   1366 by 768, look up Canteen. A click in the middle of 3, which is Fuse box 2, picks Turbine
+   hall 1. A click three pixels left of and above the middle of 2, the Water filter, puts the light
+   out. Over the captions of every part in dams 2, 6 and 9, about 7 in 10 of the points that I
+   tried inside a number would miss its part.
+2. **May a number sit on a room that isn't its own?** README.md allows lit parts to cover each
+   other, but then a number can seem to name the wrong one. In that same picture, 4 is the Control
+   room, and is drawn inside the Canteen, which hides nearly all of that room.
