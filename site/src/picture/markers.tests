@@ -2,8 +2,10 @@ import test_tabs { BoundingBox, BrowserTab, css, open_tab }
 import ../build/dam { Dam }
 import ../controls { look_up }
 import ../rules/caption { caption_of, name_of }
+import ../rules/plan { Thing }
+import ./projection { Area }
 
-test "each of a caption's numbers is on its own part, and clear of the others" {
+test "each of a caption's numbers is where its own part shows, and clear of the others" {
   check_markers(Dam(each(1, 2, 3, 6, 9135)))
 }
 
@@ -15,22 +17,66 @@ pub fn check_markers(dam: Dam) {
       places = places_for(plan, named, front)
       expect places.size == named.size
       for i, place in places {
-        expect is_on(place, plan.parts[named[i]], front)
-        expect places[..i].all(
-          other => (place.x - other.x).hypot(place.y - other.y) >= 2.0 * radius
-        )
+        own = outline_of(plan.parts[named[i]], front)
+        others = places[..i] + places[i + 1..]
+        expect is_within(place, own) and is_clear_of(place, others)
+
+        // A number may be on a covered spot only if there's no other for it.
+        covers = painted_over(plan, named[i], thing, named).map(part => outline_of(part, front))
+        if covers.any(cover => is_within(place, cover)) {
+          expect open_spot(own, covers, others) is none
+        }
       }
     }
   }
 }
 
+// Open water is painted first, then the numbered parts from back to front, and then what's picked.
+fn painted_over(plan: Plan, id: Int, picked: Thing, named: [Int]) -> List<Part> {
+  own = plan.parts[id]
+  var over = named
+    .map(other => plan.parts[other])
+    .filter(other => own.kind is :lake | :river or other.block.z < own.block.z)
+  if picked is :part(other) { over.push(plan.parts[other]) }
+  over.filter(other => other.kind is not :lake | :river)
+}
+
+fn open_spot(own: Area, covers: [Area], numbers: [Point]) -> Point? {
+  var spot = Point(own.x, own.y)
+  while is_within(spot, own) {
+    if not covers.any(cover => is_within(spot, cover)) and is_clear_of(spot, numbers) {
+      return spot
+    }
+
+    spot = if spot.x < own.x + own.width {
+      Point(spot.x + 1.0, spot.y)
+    } else {
+      Point(own.x, spot.y + 1.0)
+    }
+  }
+
+  none
+}
+
+// A number's radius is 12, and its rim reaches 1 further.
+fn is_clear_of(place: Point, numbers: [Point]) -> Bool {
+  numbers.all(other => (place.x - other.x).hypot(place.y - other.y) > 26.0)
+}
+
 // A cell is 20 units, and each slice is 34 to the right of the one in front and 20 above it.
-fn is_on(place: Point, part: Part, front: Int) -> Bool {
+fn outline_of(part: Part, front: Int) -> Area {
   block = part.block
   z = if part.kind is :lake | :river { front } else { block.z }
-  x = place.x - F64(block.x * 20 + z * 34)
-  y = -place.y - F64(block.y * 20 + z * 20)
-  0.0 <= x <= F64(block.width * 20) and 0.0 <= y <= F64(block.height * 20)
+  Area {
+    x: F64(block.x * 20 + z * 34),
+    y: -F64((block.y + block.height) * 20 + z * 20),
+    width: F64(block.width * 20),
+    height: F64(block.height * 20),
+  }
+}
+
+fn is_within(place: Point, area: Area) -> Bool {
+  area.x <= place.x <= area.x + area.width and area.y <= place.y <= area.y + area.height
 }
 
 fn id_of(name: Str) -> Int {
