@@ -68,6 +68,11 @@ has stopped. While anything is shut or off, a notice counts the parts without po
 The water and the power go by the lowest-numbered turbine that's running, and don't set out if none
 is. Changing a setting ends a journey, and leaves its stop picked.
 
+## The numbers
+
+A number's middle is on its own part, edge included, where neither the picked part nor another
+numbered part covers it. No two numbers touch. "Limits" says what happens if that leaves no place.
+
 ## The rules
 
 A dam's *plan* is its list of parts and conduits, with the cells that each fills. The proofs are
@@ -155,8 +160,8 @@ one, and it panics after a hundred. A layout that the plan refuses panics too, a
 journey and too few rooms to hide in. `site/src/inspection.tests` rules those out for 200 seeds. It
 also checks that the rooms and tunnels are inside the concrete, that no gallery, wire or pipe is
 missing, that the water and the power can go by each turbine, that each conduit's line keeps to its
-own cells and shows no water climbing unpushed, and that no two of a caption's numbers touch.
-`slow/every_seed.sh` runs the same inspection on all 99,999, so run it after a change to the
+own cells and shows no water climbing unpushed, and that each number is placed as "The numbers"
+says. `slow/every_seed.sh` runs the same inspection on all 99,999, so run it after a change to the
 builder, the rules or where the numbers go.
 
 **That dams of six and of seven slices are both common.** Each has to be at least a quarter of the
@@ -183,7 +188,10 @@ On a 390 by 700 phone, they tap every gate and switch of dams 1 and 6, and see i
 ## Limits
 
 - The slices stay together, so lit parts from different slices can cover each other. What's picked
-  is on top, and every number is clear of the others.
+  is on top.
+- If a numbered part is wholly covered, or what shows of it has no room beside the other numbers,
+  its number goes on it all the same, and so is drawn over the part in front. That's about one
+  number in a thousand.
 - Each slice is drawn a little above the one in front, so a lit pipe that runs level toward the back
   slants up the page.
 

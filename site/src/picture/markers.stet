@@ -1,46 +1,127 @@
 // The numbers that show which parts a caption names.
-import ../rules/plan { Part, Plan }
+import ../rules/plan { Part, Plan, Thing }
 import ./course { spot_of }
-import ./projection { Point, move_to, setback, top_left, units }
+import ./projection { Area, Point, move_to, setback, top_left, units }
 
 const radius = 12.0
+const rim = 2.0
 
-// How far across a part, and how far down it, its number may go.
+// How far across a part, and how far down it, its number usually goes.
 const shares = [0.0, 1.0, 0.5, 0.25, 0.75]
 
-pub view Markers(plan: Plan, parts: [Int], front: Int) {
-  places = places_for(plan, parts, front)
+pub view Markers(plan: Plan, picked: Thing, parts: [Int], front: Int) {
+  places = places_for(plan, picked, parts, front)
 
   for i, id in parts key id {
     <g class="marker" data-marks={id} transform={move_to(places[i])}>
-      <circle r={radius}/>
+      <circle r={radius} stroke-width={rim}/>
       <text y="5">{i + 1}</text>
     </g>
   }
 }
 
-// Parts in different slices can line up, so a number moves on if an earlier one is in its way.
-fn places_for(plan: Plan, parts: [Int], front: Int) -> List<Point> {
-  var places = List<Point>()
-  for id in parts {
-    choices = choices_for(plan.parts[id], front)
-    best = choices.min_by(choice => places.count(place => overlap(choice, place)))
-    places.push(best else panic("every part has some places for its number"))
+// Where one part's number may go. Its neighbors are the picked part and the other numbered ones,
+// and its covers are those of them that are painted over it.
+data Site { id: Int, area: Area, usual: List<Point>, neighbors: List<Area>, covers: List<Area> }
+
+// Parts in different slices can line up. The one that shows least chooses first, and a number that
+// has to go on a covered spot waits until the rest have theirs.
+fn places_for(plan: Plan, picked: Thing, parts: [Int], front: Int) -> List<Point> {
+  sites = parts
+    .map(id => site_of(plan, id, picked, parts, front))
+    .sorted_by(site => site.usual.count(point => is_outside(point, site.covers)))
+
+  var places = Map<Int, Point>()
+  for must_show in [true, false] {
+    for site in sites {
+      if places.has(site.id) { continue }
+      barred: List<Area> = if must_show { site.covers } else { [] }
+      if site.best_place(barred, places.values()) is some(place) { places[site.id] = place }
+    }
   }
 
-  places
+  parts.map(id => places.get(id) else panic("every part has room for its number"))
+}
+
+fn site_of(plan: Plan, id: Int, picked: Thing, parts: [Int], front: Int) -> Site {
+  part = plan.parts[id]
+  var neighbors = List<Area>(), covers = List<Area>()
+  for other_id, other in plan.parts {
+    is_picked = picked == :part(other_id)
+    if other_id == id or not (is_picked or parts.has(other_id)) { continue }
+
+    // Open water is painted under all that meets it.
+    if other.kind.is_open_water() { continue }
+    neighbors.push(area_of(other, front))
+    if is_picked or part.kind.is_open_water() or other.block.z < part.block.z {
+      covers.push(area_of(other, front))
+    }
+  }
+
+  Site { id, area: area_of(part, front), usual: usual_places(part, front), neighbors, covers }
+}
+
+// All of the part is searched only if none of the usual places will do.
+fn Site.best_place(self, barred: [Area], taken: [Point]) -> Point? {
+  if @best_of(@usual, barred, taken) is some(place) { return place }
+  @best_of(every_point_in(@area), barred, taken)
+}
+
+fn Site.best_of(self, choices: [Point], barred: [Area], taken: [Point]) -> Point? {
+  choices
+    .filter(choice => is_outside(choice, barred) and not taken.any(place => touch(choice, place)))
+    .min_by(choice => @crowding(choice))
+}
+
+// How far a number here would reach over the neighbors, where it could seem to be theirs.
+fn Site.crowding(self, point: Point) -> F64 {
+  @neighbors.sum(neighbor => max(0.0, radius - gap(point, neighbor)))
 }
 
 // The best comes first.
-fn choices_for(part: Part, front: Int) -> List<Point> {
+fn usual_places(part: Part, front: Int) -> List<Point> {
   if part.kind.is_open_water() {
     middle = spot_of(part, front).in_picture()
     return [0.0, 30.0, -30.0, 60.0, -60.0].map(across => middle.plus(Point(across, 0.0)))
   }
 
-  origin = top_left(part.block).plus(setback(F64(part.block.z)))
-  (width, height) = (units(part.block.width), units(part.block.height))
-  shares.flat_map(across => shares.map(down => origin.plus(Point(across * width, down * height))))
+  area = area_of(part, front)
+  shares.flat_map(
+    across => shares.map(down => Point(area.x + across * area.width, area.y + down * area.height))
+  )
 }
 
-fn overlap(a: Point, b: Point) -> Bool { (a.x - b.x).hypot(a.y - b.y) < 2.0 * radius }
+// Open water's top row is left out, since it's only partly full.
+fn area_of(part: Part, front: Int) -> Area {
+  var block = part.block
+  if part.kind.is_open_water() { block.height -= 1 }
+  origin = top_left(block).plus(setback(F64(spot_of(part, front).z)))
+  Area { x: origin.x, y: origin.y, width: units(block.width), height: units(block.height) }
+}
+
+// Parts' edges are an even number of units apart, so whole units miss no gap between two of them.
+fn every_point_in(area: Area) -> List<Point> {
+  var points = List<Point>(), x = area.x
+  while x <= area.x + area.width {
+    var y = area.y
+    while y <= area.y + area.height {
+      points.push(Point(x, y))
+      y += 1.0
+    }
+
+    x += 1.0
+  }
+
+  points
+}
+
+// This is 0 if the point is in the area or on its edge.
+fn gap(point: Point, area: Area) -> F64 {
+  across = max(area.x - point.x, point.x - (area.x + area.width))
+  down = max(area.y - point.y, point.y - (area.y + area.height))
+  max(0.0, max(across, down))
+}
+
+fn is_outside(point: Point, areas: [Area]) -> Bool { areas.all(area => gap(point, area) > 0.0) }
+
+fn touch(a: Point, b: Point) -> Bool { (a.x - b.x).hypot(a.y - b.y) <= 2.0 * radius + rim }

@@ -2,8 +2,6 @@ import test_tabs { BoundingBox, BrowserTab, css, open_tab }
 import ../build/dam { Dam }
 import ../controls { look_up }
 import ../rules/caption { caption_of, name_of }
-import ../rules/plan { Thing }
-import ./projection { Area }
 
 test "each of a caption's numbers is where its own part shows, and clear of the others" {
   check_markers(Dam(each(1, 2, 3, 6, 9135)))
@@ -14,7 +12,7 @@ pub fn check_markers(dam: Dam) {
   for thing in plan.things() {
     named = caption_of(plan, thing).parts()
     for front in 0..dam.shape.slices.size {
-      places = places_for(plan, named, front)
+      places = places_for(plan, thing, named, front)
       expect places.size == named.size
       for i, place in places {
         own = outline_of(plan.parts[named[i]], front)

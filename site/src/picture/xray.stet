@@ -34,7 +34,7 @@ pub view XRay(dam: Dam, picked: Thing) {
     <Lit dam={dam} conduits={near.filter(id => picked != :conduit(id))} parts={reader.mentioned}/>
     // What's picked comes last, so that nothing from a slice in front of it can hide it.
     <Lit dam={dam} conduits={own_conduit(picked)} parts={own_part(picked)}/>
-    <Markers plan={dam.plan} parts={reader.mentioned} front={reader.front}/>
+    <Markers plan={dam.plan} picked={picked} parts={reader.mentioned} front={reader.front}/>
   </g>
 }
 
