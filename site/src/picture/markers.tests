@@ -1,4 +1,4 @@
-import test_tabs { BoundingBox, BrowserTab, css, open_tab }
+import test_tabs { BoundingBox, BrowserTab, css, open_tab, wait }
 import ../build/dam { Dam }
 import ../controls { look_up }
 import ../rules/caption { caption_of, name_of }
@@ -96,9 +96,7 @@ fn is_middle_on(tab: BrowserTab, number: Int, name: Str) -> Bool {
 }
 
 test "the control room's number is on the strip that the canteen leaves showing" with test_tabs {
-  tab = open_tab("/?dam=6")
-  tab.resize(1366, 768)
-  look_up(tab, "Canteen")
+  tab = open_at_canteen()
   expect tab.texts(css(".mention .key, .mention b")).join(" ")
     == "1 Elevator 1 2 Water filter 3 Fuse box 2 4 Control room 5 Sewage works"
   expect is_middle_on(tab, 4, "Control room") and not is_middle_on(tab, 4, "Canteen")
@@ -112,4 +110,51 @@ test "a fuse box's number isn't inside the numbered room in front of it" with te
     == "1 Plumb line room 2 2 Water filter 3 Fuse box 4 4 Sewage works"
   expect is_middle_on(tab, 3, "Fuse box 4")
   expect not is_middle_on(tab, 3, "Plumb line room 2") and not is_middle_on(tab, 3, "Washroom 1")
+}
+
+// Points at a number, this many of its radii right of and below its middle.
+fn point_in_number(tab: BrowserTab, number: Int, across: F64, down: F64) {
+  (box, frame) = (number_box(tab, number), tab.bounding_box(css(".frame")))
+  x = box.x + box.width * (1.0 + across) / 2.0
+  y = box.y + box.height * (1.0 + down) / 2.0
+  tab.point_at(css(".frame"), x - frame.x, y - frame.y)
+}
+
+fn click_number(tab: BrowserTab, number: Int, across: F64, down: F64) {
+  point_in_number(tab, number, across, down)
+  tab.pointer_down()
+  tab.pointer_up()
+  wait(1s)
+}
+
+fn open_at_canteen() -> BrowserTab {
+  tab = open_tab("/?dam=6")
+  tab.resize(1366, 768)
+  tab.set_frame_rate(5)
+  look_up(tab, "Canteen")
+  tab
+}
+
+test "a click on a number picks its part, whatever is behind it" with test_tabs {
+  set_time_limit(120s)
+  tab = open_at_canteen()
+  click_number(tab, 3, 0.0, 0.0)
+  expect tab.texts(css("[role=tab][aria-selected=true], h2")) == ["2. Elevator", "Fuse box 2"]
+  look_up(tab, "Canteen")
+  click_number(tab, 2, -0.6, -0.6)
+  expect tab.texts(css("h2")) == ["Water filter"]
+}
+
+test "a drag that starts on a number pans the picture, and picks nothing" with test_tabs {
+  set_time_limit(120s)
+  tab = open_at_canteen()
+  tab.click("Zoom in")
+  wait(1s)
+  before = number_box(tab, 2)
+  point_in_number(tab, 2, 0.0, 0.0)
+  tab.pointer_down()
+  point_in_number(tab, 2, 4.0, 0.0)
+  tab.pointer_up()
+  wait(1s)
+  expect number_box(tab, 2).x > before.x + 40.0 and tab.texts(css("h2")) == ["Canteen"]
 }
