@@ -158,3 +158,39 @@ test "a drag that starts on a number pans the picture, and picks nothing" with t
   wait(1s)
   expect number_box(tab, 2).x > before.x + 40.0 and tab.texts(css("h2")) == ["Canteen"]
 }
+
+// The caption, the slice in front, any journey, and where the camera is.
+fn outcome(tab: BrowserTab) -> (List<Text>, BoundingBox) {
+  words = tab.texts(css("[role=tab][aria-selected=true], .steps span, .caption"))
+  (words, tab.bounding_box(css(".cutaway")))
+}
+
+test "all of each number does just what its line in the caption does" with test_tabs {
+  set_time_limit(240s)
+  (name, is_zoomed) = each(
+    ("Canteen", true),
+    ("Turbine 1", false),
+    ("Intake gate 2", false),
+    ("Drain from Washroom 1 to Sewage works", false),
+  )
+  tab = open_at_canteen()
+  tab.set_reduced_motion(true)
+  if is_zoomed { tab.click("Zoom in") }
+  look_up(tab, name)
+  for number in 1..=tab.count(css(".marker")) {
+    tab.click(css(".mention .key", text: "{number}"))
+    wait(1s)
+    by_line = outcome(tab)
+
+    look_up(tab, name)
+    wait(1s)
+    for (across, down) in [(-0.6, -0.6), (0.6, -0.6), (-0.6, 0.6), (0.6, 0.6)] {
+      point_in_number(tab, number, across, down)
+      expect tab.texts(css(".marker:hover")) == ["{number}"]
+    }
+
+    click_number(tab, number, 0.0, 0.0)
+    expect outcome(tab) == by_line
+    look_up(tab, name)
+  }
+}
