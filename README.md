@@ -70,6 +70,9 @@ is. Changing a setting ends a journey, and leaves its stop picked.
 
 ## The numbers
 
+A tap anywhere on a number in the picture does just what the caption's line with that number does. A
+drag that starts on one pans. The traveler passes over the numbers, and a tap on it sends it on.
+
 A number's middle is on its own part, edge included, where neither the picked part nor another
 numbered part covers it. No two numbers touch. "Limits" says what happens if that leaves no place.
 

@@ -261,7 +261,6 @@ h1 { margin: 0 auto 0 0; font-size: 1.9rem; font-weight: 700; }
 .crowded .lit-slice { opacity: 0.45; }
 .xray .lattice { stroke: #e8edf2; }
 .ring { fill: none; stroke: white; stroke-width: 4; }
-.marker { pointer-events: none; }
 .marker circle { fill: white; }
 .marker text { font: 700 15px var(--font-sans); text-anchor: middle; fill: var(--ink); stroke: none; }
 
