@@ -1,0 +1,100 @@
+// What's in sight is inside the window, and covered by nothing.
+import test_tabs { BrowserTab, css, open_blank_tab, wait }
+import ./build/dam { Dam }
+import ./controls { look_up }
+
+with test_tabs
+
+type Pointer = finger | mouse
+
+fn open_at(width: Int, height: Int, pointer: Pointer) -> BrowserTab {
+  tab = open_blank_tab()
+  if pointer == :finger { tab.add_touch_screen() }
+  tab.resize(width, height)
+  tab.set_reduced_motion(true)
+  tab.visit("/?dam=6")
+  tab.set_frame_rate(5)
+  tab
+}
+
+// Whether the element is on top at this point of the window. A point outside it fails the test.
+fn shows_at(tab: BrowserTab, selector: Str, x: F64, y: F64) -> Bool {
+  page = tab.bounding_box(css("html"))
+  tab.point_at(css("html"), x - page.x, y - page.y)
+  tab.count(css("{selector}:hover")) == 1 and tab.bounding_box(css("html")) == page
+}
+
+// The browser is asked what's on top just inside each of the element's four edges.
+fn is_in_sight(tab: BrowserTab, selector: Str) -> Bool {
+  box = tab.bounding_box(css(selector))
+  (x, y) = (box.x + box.width / 2.0, box.y + box.height / 2.0)
+  (across, down) = (box.width / 2.0 - 2.0, box.height / 2.0 - 2.0)
+  [(x, y - down), (x, y + down), (x - across, y), (x + across, y)].all(
+    ((at_x, at_y)) => shows_at(tab, selector, at_x, at_y)
+  )
+}
+
+fn swipe_to_end(tab: BrowserTab) {
+  for _ in 0..2 {
+    tab.scroll_by(css(".hunt"), 0.0, 2000.0)
+    wait(1s)
+  }
+}
+
+fn check_caption_shows(tab: BrowserTab, name: Str) {
+  wait(1s)
+  expect tab.texts(css("h2")) == [name] and is_in_sight(tab, "h2")
+  if tab.count(css(".steps")) == 1 {
+    expect is_in_sight(tab, ".steps > :first-child") and is_in_sight(tab, ".steps .primary")
+  } else if tab.count(css(".lever")) == 1 {
+    expect is_in_sight(tab, ".lever button")
+  }
+}
+
+fn first_gate() -> Text { css(".front [data-part='{Dam(6).plan.first_of(:intake)}']") }
+
+const water_stops = ["Lake", "Inlet", "Intake gate 1", "Penstock", "Turbine 1", "Tailrace", "River"]
+
+test "a part that's looked up at the end of a phone's page shows its name and its button" {
+  set_time_limit(120s)
+  tab = open_at(390, 700, :finger)
+  for name in ["Canteen", "Intake gate 2"] {
+    swipe_to_end(tab)
+    look_up(tab, name)
+    check_caption_shows(tab, name)
+    expect is_in_sight(tab, ".stage") and tab.is_focused("Look up a part")
+  }
+
+  expect tab.is_visible("Shut the gate")
+}
+
+test "a tap in the picture or the caption shows the new name on a phone on its side" {
+  set_time_limit(120s)
+  tab = open_at(844, 390, :finger)
+  swipe_to_end(tab)
+  tab.tap(first_gate())
+  check_caption_shows(tab, "Intake gate 1")
+  swipe_to_end(tab)
+  tab.tap(css(".mention b", text: "Turbine 1"))
+  check_caption_shows(tab, "Turbine 1")
+}
+
+test "a switch that's looked up on a small laptop shows its name and its button" {
+  set_time_limit(120s)
+  tab = open_at(1366, 625, :mouse)
+  swipe_to_end(tab)
+  look_up(tab, "Switch room")
+  check_caption_shows(tab, "Switch room")
+  expect tab.is_visible("Switch off")
+}
+
+test "each stop of a journey shows its name, Back and Next on a phone, with no scrolling" {
+  set_time_limit(240s)
+  (width, height) = each((390, 700), (844, 390))
+  tab = open_at(width, height, :finger)
+  tab.tap("Water")
+  for i, stop in water_stops {
+    if i > 0 { tab.tap("Next") }
+    check_caption_shows(tab, stop)
+  }
+}
