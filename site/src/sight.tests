@@ -98,3 +98,63 @@ test "each stop of a journey shows its name, Back and Next on a phone, with no s
     check_caption_shows(tab, stop)
   }
 }
+
+// Each way that the page is laid out: upright, on its side, and with a panel or a caption that
+// scrolls.
+const windows = [
+  (320, 568, Pointer.finger),
+  (768, 1024, Pointer.finger),
+  (568, 320, Pointer.finger),
+  (640, 280, Pointer.finger),
+  (1366, 625, Pointer.mouse),
+  (1366, 657, Pointer.mouse),
+]
+
+fn swipe_to_start(tab: BrowserTab) {
+  for _ in 0..2 {
+    tab.scroll_by(css(".caption"), 0.0, -2000.0)
+    wait(1s)
+  }
+}
+
+test "however a thing is picked, and wherever the page was scrolled, its caption is in sight" {
+  set_time_limit(300s)
+  (width, height, pointer) = each(windows)
+  tab = open_at(width, height, pointer)
+
+  // The second time, the gate is already picked.
+  for from_end in [false, true] {
+    if from_end { swipe_to_end(tab) }
+    tab.click(first_gate())
+    check_caption_shows(tab, "Intake gate 1")
+  }
+
+  swipe_to_end(tab)
+  tab.click(css(".marker", text: "2"))
+  check_caption_shows(tab, "Fuse box 1")
+  swipe_to_end(tab)
+  tab.click(css(".mention b", text: "Switch room"))
+  check_caption_shows(tab, "Switch room")
+  swipe_to_end(tab)
+  look_up(tab, "Lake")
+  check_caption_shows(tab, "Lake")
+  expect tab.is_focused("Look up a part")
+
+  // This journey starts at what's already picked.
+  swipe_to_start(tab)
+  tab.click("Water")
+  check_caption_shows(tab, "Lake")
+  swipe_to_end(tab)
+  tab.click(css(".traveler"))
+  check_caption_shows(tab, "Inlet")
+}
+
+test "the list stays in sight when there's room for it and a longer caption" {
+  set_time_limit(120s)
+  tab = open_at(768, 1200, :mouse)
+  for name in ["Town", "Canteen"] {
+    look_up(tab, name)
+    check_caption_shows(tab, name)
+    expect is_in_sight(tab, "select:focus")
+  }
+}
