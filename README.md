@@ -68,6 +68,15 @@ has stopped. While anything is shut or off, a notice counts the parts without po
 The water and the power go by the lowest-numbered turbine that's running, and don't set out if none
 is. Changing a setting ends a journey, and leaves its stop picked.
 
+## What stays in sight
+
+*In sight* means inside the window, and covered by nothing.
+
+- However a thing is picked, its caption's name is in sight at once, even if it was already picked.
+  So is its gate's or switch's button, or on a journey Back and Next (or Finish) instead. The page
+  scrolls no further than that takes.
+- If "Look up a part" can't stay in sight too, the caption wins, and the list keeps the keyboard.
+
 ## The numbers
 
 A tap anywhere on a number in the picture does just what the caption's line with that number does. A

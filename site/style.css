@@ -7,6 +7,7 @@
   --paper: #fbf5e6;
   --ink: #3a322b;
   --rule: #dccfb2;
+  --lever-height: 3.4rem; /* on a touch screen, where it's tallest */
 }
 
 /* The page */
@@ -148,6 +149,10 @@ h1 { margin: 0 auto 0 0; font-size: 1.9rem; font-weight: 700; }
 
 .lever { padding: 0.3rem 0; }
 .lever button { width: 100%; }
+
+/* Scrolling to the name brings the button under it along. A journey needs the room for its steps. */
+.panel:not(:has(.steps)) header:has(+ .lever) { scroll-margin-bottom: var(--lever-height); }
+
 .trouble { margin: 0.3rem 0 0; font: 700 1.15rem/1.3 var(--font-heading); color: #9c2f1a; }
 
 .hints { display: grid; gap: 0.6rem; margin: 0; padding: 0; }
@@ -216,6 +221,9 @@ h1 { margin: 0 auto 0 0; font-size: 1.9rem; font-weight: 700; }
   .book { display: block; height: auto; min-height: 100dvh; --stage-height: min(80vw, 50dvh); }
   .stage { position: sticky; top: 0; z-index: 1; height: var(--stage-height); }
   .panel { border-top: 1px solid var(--rule); border-left: 0; }
+
+  /* The browser counts what's behind the picture as in sight, unless it's told to leave room. */
+  .steps, .caption header { scroll-margin-top: var(--stage-height); }
 
   /* A gate's or a switch's button stays in sight under the picture, however far the page is scrolled. */
   .panel, .caption { overflow-y: visible; }

@@ -39,7 +39,7 @@ pub view JourneyPicker() {
 }
 
 pub view JourneySteps(journey: Journey) {
-  <div class="steps">
+  <div id="steps" class="steps">
     <button disabled={journey.at == 0} on.click={reader.move_on(-1)}>
       <Icon name={icons.arrow_left}/>"Back"
     </button>

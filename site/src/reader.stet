@@ -30,6 +30,9 @@ pub var last_front = 0
 
 var focus = Focus.whole_dam
 
+// This goes up at each pick and each stop of a journey, even if that thing was already picked.
+pub var picks = 0
+
 // The gates that are shut and the switches that are off.
 pub var closed = List<Int>()
 
@@ -113,7 +116,12 @@ pub fn peel_to(slice: Int) {
   @front = slice
 }
 
-pub fn pick(thing: Thing) { @focus = :thing(thing) }
+fn turn_to(next: Focus) {
+  @focus = next
+  @picks += 1
+}
+
+pub fn pick(thing: Thing) { turn_to(:thing(thing)) }
 
 pub fn put_down() {
   if @focus is :journey(_) { camera.show_all() }
@@ -143,14 +151,14 @@ pub fn start_everything() { set_closed([]) }
 
 // A journey ends where it is, since the rest of its way may have stopped.
 fn set_closed(parts: [Int]) {
-  if @picked is some(thing) { pick(thing) }
+  if @picked is some(thing) { @focus = :thing(thing) }
   @closed = parts
 }
 
 // Returns false, and changes nothing, if the journey needs a turbine and none is running.
 pub fn set_out(system: System) -> Bool {
   stops = journey_of(@dam.plan, @closed, system) else return false
-  @focus = :journey(Journey { system, stops, at: 0 })
+  turn_to(:journey(Journey { system, stops, at: 0 }))
   true
 }
 
@@ -159,7 +167,7 @@ pub fn move_on(steps: Int) {
   :journey(under_way) = @focus else return
   at = max(0, under_way.at + steps)
   if at < under_way.stops.size {
-    @focus = :journey(Journey { ..under_way, at })
+    turn_to(:journey(Journey { ..under_way, at }))
   } else {
     put_down()
   }

@@ -51,7 +51,7 @@ fn check_caption_shows(tab: BrowserTab, name: Str) {
   }
 }
 
-fn first_gate() -> Text { css(".front [data-part='{Dam(6).plan.first_of(:intake)}']") }
+fn first_gate(layer: Str) -> Text { css("{layer} [data-part='{Dam(6).plan.first_of(:intake)}']") }
 
 const water_stops = ["Lake", "Inlet", "Intake gate 1", "Penstock", "Turbine 1", "Tailrace", "River"]
 
@@ -72,7 +72,7 @@ test "a tap in the picture or the caption shows the new name on a phone on its s
   set_time_limit(120s)
   tab = open_at(844, 390, :finger)
   swipe_to_end(tab)
-  tab.tap(first_gate())
+  tab.tap(first_gate(".front"))
   check_caption_shows(tab, "Intake gate 1")
   swipe_to_end(tab)
   tab.tap(css(".mention b", text: "Turbine 1"))
@@ -99,8 +99,7 @@ test "each stop of a journey shows its name, Back and Next on a phone, with no s
   }
 }
 
-// Each way that the page is laid out: upright, on its side, and with a panel or a caption that
-// scrolls.
+// In the first two the page scrolls, in the next three the panel, and in the last just the caption.
 const windows = [
   (320, 568, Pointer.finger),
   (768, 1024, Pointer.finger),
@@ -122,19 +121,20 @@ test "however a thing is picked, and wherever the page was scrolled, its caption
   (width, height, pointer) = each(windows)
   tab = open_at(width, height, pointer)
 
-  // The second time, the gate is already picked.
-  for from_end in [false, true] {
-    if from_end { swipe_to_end(tab) }
-    tab.click(first_gate())
+  // The second time, the gate is already picked and lit.
+  for layer in [".front", ".xray"] {
+    tab.click(first_gate(layer))
     check_caption_shows(tab, "Intake gate 1")
+    swipe_to_end(tab)
   }
 
-  swipe_to_end(tab)
   tab.click(css(".marker", text: "2"))
   check_caption_shows(tab, "Fuse box 1")
   swipe_to_end(tab)
-  tab.click(css(".mention b", text: "Switch room"))
-  check_caption_shows(tab, "Switch room")
+  last_line = css(".feeds :last-child > b")
+  name = tab.texts(last_line)[0]
+  tab.click(last_line)
+  check_caption_shows(tab, name)
   swipe_to_end(tab)
   look_up(tab, "Lake")
   check_caption_shows(tab, "Lake")
