@@ -158,3 +158,43 @@ test "the list stays in sight when there's room for it and a longer caption" {
     expect is_in_sight(tab, "select:focus")
   }
 }
+
+// The caption may be taller than the window, so some of it is enough.
+fn check_keyboard_shows(tab: BrowserTab, height: Int) {
+  if not tab.is_focused(css(".caption")) {
+    expect is_in_sight(tab, ":focus")
+    return
+  }
+
+  box = tab.bounding_box(css(".caption"))
+  rows = List.filled_by(height / 20, i => F64(i * 20)).filter(y => box.y < y < box.y + box.height)
+  expect rows.reversed().any(y => shows_at(tab, ".caption", box.x + box.width / 2.0, y))
+}
+
+// Presses the key until the target has the keyboard, and returns how many presses that took.
+fn walk(tab: BrowserTab, key: Str, to: Str, height: Int) -> Int {
+  for presses in 1..=40 {
+    tab.press(key)
+    check_keyboard_shows(tab, height)
+    if tab.is_focused(to) { return presses }
+  }
+
+  panic("the keyboard never got there")
+}
+
+test "Shift+Tab brings each control out from behind the picture in an upright window" {
+  set_time_limit(240s)
+  (width, height) = each((683, 768), (768, 1024))
+  tab = open_at(width, height, :mouse)
+  while not tab.is_focused("Look up a part") { tab.press("tab") }
+  expect walk(tab, "shift+tab", to: "New dam", height) > 8
+}
+
+test "Shift+Tab shows the switch room's nine lines, its switch and Close on a phone" {
+  set_time_limit(240s)
+  tab = open_at(390, 700, :finger)
+  look_up(tab, "Switch room")
+  swipe_to_end(tab)
+  expect walk(tab, "shift+tab", to: "Switch off", height: 700) == 10
+  expect walk(tab, "shift+tab", to: "Close", height: 700) == 1
+}
