@@ -1,7 +1,7 @@
 // What's in sight is inside the window, and covered by nothing.
 import test_tabs { BrowserTab, css, open_blank_tab, wait }
 import ./build/dam { Dam }
-import ./controls { look_up }
+import ./controls { look_up, work }
 
 with test_tabs
 
@@ -197,4 +197,19 @@ test "Shift+Tab shows the switch room's nine lines, its switch and Close on a ph
   swipe_to_end(tab)
   expect walk(tab, "shift+tab", to: "Switch off", height: 700) == 10
   expect walk(tab, "shift+tab", to: "Close", height: 700) == 1
+}
+
+test "every control that Tab or Shift+Tab reaches comes into sight, in every layout" {
+  set_time_limit(300s)
+  (width, height, pointer) = each(windows)
+  tab = open_at(width, height, pointer)
+
+  // This has the most that can cover a control: the picture, the notice and a gate's button.
+  work(tab, "Intake gate 1", "Shut the gate")
+  tab.click("Water")
+  for _ in 0..2 { tab.click("Next") }
+  if each(true, false) { look_up(tab, "Intake gate 1") }
+  tab.focus("Dam no.")
+  _ = walk(tab, "tab", to: "Look up a part", height)
+  _ = walk(tab, "shift+tab", to: "Dam no.", height)
 }
