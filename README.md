@@ -76,6 +76,8 @@ is. Changing a setting ends a journey, and leaves its stop picked.
   So is its gate's or switch's button, or on a journey Back and Next (or Finish) instead. The page
   scrolls no further than that takes.
 - If "Look up a part" can't stay in sight too, the caption wins, and the list keeps the keyboard.
+- Each control that Tab or Shift+Tab reaches comes into sight. For the caption itself, which may be
+  too tall, some of it does.
 
 ## The numbers
 

@@ -150,8 +150,10 @@ h1 { margin: 0 auto 0 0; font-size: 1.9rem; font-weight: 700; }
 .lever { padding: 0.3rem 0; }
 .lever button { width: 100%; }
 
-/* Scrolling to the name brings the button under it along. A journey needs the room for its steps. */
-.panel:not(:has(.steps)) header:has(+ .lever) { scroll-margin-bottom: var(--lever-height); }
+/* Scrolling to the name or to Close brings the button below along, unless a journey needs the room. */
+.panel:not(:has(.steps)) header:has(+ .lever) {
+  &, button { scroll-margin-bottom: var(--lever-height); }
+}
 
 .trouble { margin: 0.3rem 0 0; font: 700 1.15rem/1.3 var(--font-heading); color: #9c2f1a; }
 
@@ -223,7 +225,8 @@ h1 { margin: 0 auto 0 0; font-size: 1.9rem; font-weight: 700; }
   .panel { border-top: 1px solid var(--rule); border-left: 0; }
 
   /* The browser counts what's behind the picture as in sight, unless it's told to leave room. */
-  .steps, .caption header { scroll-margin-top: var(--stage-height); }
+  .peeler *, .panel * { scroll-margin-top: var(--stage-height); }
+  .lever ~ *, .lever ~ * * { scroll-margin-top: calc(var(--stage-height) + var(--lever-height)); }
 
   /* A gate's or a switch's button stays in sight under the picture, however far the page is scrolled. */
   .panel, .caption { overflow-y: visible; }
