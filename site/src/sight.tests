@@ -1,7 +1,7 @@
 // What's in sight is inside the window, and covered by nothing.
 import test_tabs { BrowserTab, css, open_blank_tab, wait }
 import ./build/dam { Dam }
-import ./controls { look_up, work }
+import ./controls { look_up, notice, work }
 
 with test_tabs
 
@@ -213,4 +213,42 @@ test "every control that Tab or Shift+Tab reaches comes into sight, in every lay
   tab.focus("Dam no.")
   _ = walk(tab, "tab", to: "Look up a part", height)
   _ = walk(tab, "shift+tab", to: "Dam no.", height)
+}
+
+fn check_notice(tab: BrowserTab, words: Str) {
+  wait(1s)
+  expect notice(tab) == [words]
+  expect is_in_sight(tab, ".notice [role=status]") and is_in_sight(tab, ".notice button")
+  for label in ["Zoom in", "Zoom out", "Show all"] {
+    expect is_in_sight(tab, "[aria-label='{label}']")
+  }
+}
+
+fn is_dam_clear(tab: BrowserTab) -> Bool {
+  (slices, cover) = (tab.bounding_boxes(css(".slice")), tab.bounding_box(css(".notice")))
+  slices.size >= 6 and not slices.any(slice => slice.overlaps(cover))
+}
+
+test "the notice leaves the dam and the zoom buttons in sight on a small phone on its side" {
+  set_time_limit(120s)
+  (width, height) = each((568, 320), (640, 280))
+  tab = open_at(width, height, :finger)
+  tab.tap(first_gate(".front"))
+  tab.tap("Shut the gate")
+  check_notice(tab, "3 parts have lost power or water.")
+  expect is_dam_clear(tab)
+  tab.tap("Start everything again")
+  expect tab.count(css(".notice")) == 0
+}
+
+test "the notice leaves the traveler in sight at every stop" {
+  set_time_limit(240s)
+  tab = open_at(568, 320, :finger)
+  work(tab, "Switch room", "Switch off")
+  tab.tap("Water")
+  for i, stop in water_stops {
+    if i > 0 { tab.tap("Next") }
+    check_caption_shows(tab, stop)
+    expect notice(tab) == ["32 parts have lost power or water."] and is_in_sight(tab, ".traveler")
+  }
 }
