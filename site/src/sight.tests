@@ -252,3 +252,29 @@ test "the notice leaves the traveler in sight at every stop" {
     expect notice(tab) == ["32 parts have lost power or water."] and is_in_sight(tab, ".traveler")
   }
 }
+
+// No dam stands taller in the picture than this one.
+const tallest_dam = 4
+
+test "shutting something hides neither the dam nor its own button, in a window of any shape" {
+  set_time_limit(300s)
+  (width, height) = each(
+    (320, 568),
+    (390, 700),
+    (530, 520),
+    (568, 320),
+    (640, 280),
+    (667, 375),
+    (680, 520),
+    (932, 430),
+    (1366, 520),
+  )
+  tab = open_at(width, height, :finger)
+  tab.visit("/?dam={tallest_dam}")
+  look_up(tab, "Switch room")
+  picture = tab.bounding_box(css(".cutaway"))
+  tab.tap("Switch off")
+  check_notice(tab, "37 parts have lost power or water.")
+  check_caption_shows(tab, "Switch room")
+  expect is_dam_clear(tab) and tab.bounding_box(css(".cutaway")) == picture
+}
