@@ -13,8 +13,9 @@
 /* The page */
 
 .book {
+  --panel-width: 22rem;
   display: grid;
-  grid-template: "header header" auto "stage panel" minmax(0, 1fr) "slices panel" auto / minmax(0, 1fr) 22rem;
+  grid-template: "header header" auto "stage panel" minmax(0, 1fr) "slices panel" auto / minmax(0, 1fr) var(--panel-width);
   height: 100dvh;
   background: var(--paper);
   color: var(--ink);
@@ -69,7 +70,9 @@ h1 { margin: 0 auto 0 0; font-size: 1.9rem; font-weight: 700; }
   line-height: 1.15;
 }
 
-.notice button { flex: none; }
+/* Where there's little room the button's words wrap too, so the notice keeps to two lines. */
+.notice [role="status"] { flex: 1 0 9.5em; }
+.notice button { flex: 0 1 auto; padding-block: 0; font-size: inherit; line-height: inherit; white-space: normal; }
 
 /* The row of slices */
 
@@ -211,12 +214,35 @@ h1 { margin: 0 auto 0 0; font-size: 1.9rem; font-weight: 700; }
 }
 
 @media (max-width: 56rem) {
-  .book { grid-template-columns: minmax(0, 1fr) 19rem; }
+  .book { --panel-width: 19rem; }
   .book > header { padding: 0.4rem 0.75rem; }
   h1 { font-size: 1.5rem; }
   .peeler { gap: 0.25rem; padding: 0.3rem 0.4rem; }
   .peeler [role="tablist"] { gap: 0; }
   .peeler [role="tab"] { padding: 0.15rem 0; }
+}
+
+/* The sky is too small for the notice here, so the panel gives up its foot. */
+@media (orientation: landscape) and ((max-height: 32rem) or (max-width: 42rem)) {
+  .book { --notice-height: 3.4rem; }
+  .book:has(.notice) .panel { margin-bottom: calc(var(--notice-height) + 0.6rem); }
+
+  .notice {
+    position: fixed;
+    inset: auto 0.3rem 0.3rem auto;
+    width: calc(var(--panel-width) - 0.6rem);
+    min-height: var(--notice-height);
+    font-size: 0.875rem;
+  }
+}
+
+/* A squat upright window has no panel beside the picture, so the picture gives up some height. */
+@media (orientation: portrait) and (min-aspect-ratio: 5 / 8) and (max-height: 44rem) {
+  .stage:has(.notice) { padding-top: 2rem; }
+}
+
+@media (max-width: 22rem) {
+  .notice { font-size: 0.875rem; }
 }
 
 @media (max-width: 56rem) and (orientation: portrait) {

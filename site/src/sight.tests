@@ -224,7 +224,9 @@ fn check_notice(tab: BrowserTab, words: Str) {
   }
 }
 
+// A slice that's been peeled can't be measured, so they're all put back.
 fn is_dam_clear(tab: BrowserTab) -> Bool {
+  tab.click(css("[role=tab]:first-of-type"))
   (slices, cover) = (tab.bounding_boxes(css(".slice")), tab.bounding_box(css(".notice")))
   slices.size >= 6 and not slices.any(slice => slice.overlaps(cover))
 }
@@ -277,4 +279,14 @@ test "shutting something hides neither the dam nor its own button, in a window o
   check_notice(tab, "37 parts have lost power or water.")
   check_caption_shows(tab, "Switch room")
   expect is_dam_clear(tab) and tab.bounding_box(css(".cutaway")) == picture
+}
+
+test "the picture makes room for the notice in a squat upright window" {
+  set_time_limit(120s)
+  (width, height) = each((400, 400), (320, 454))
+  tab = open_at(width, height, :finger)
+  tab.visit("/?dam={tallest_dam}")
+  work(tab, "Switch room", "Switch off")
+  check_notice(tab, "37 parts have lost power or water.")
+  expect is_dam_clear(tab)
 }
