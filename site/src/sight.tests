@@ -152,7 +152,7 @@ test "however a thing is picked, and wherever the page was scrolled, its caption
 test "the list stays in sight when there's room for it and a longer caption" {
   set_time_limit(120s)
   tab = open_at(768, 1200, :mouse)
-  for name in ["Town", "Canteen"] {
+  for name in ["Town", "Canteen", "Lake"] {
     look_up(tab, name)
     check_caption_shows(tab, name)
     expect is_in_sight(tab, "select:focus")
