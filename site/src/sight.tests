@@ -215,6 +215,16 @@ test "every control that Tab or Shift+Tab reaches comes into sight, in every lay
   _ = walk(tab, "shift+tab", to: "Dam no.", height)
 }
 
+test "a complaint about the dam's number doesn't cover the controls that Tab goes on to" {
+  set_time_limit(120s)
+  (width, height, pointer) = each((320, 568, Pointer.finger), (1366, 768, Pointer.mouse))
+  tab = open_at(width, height, pointer)
+  tab.type("Dam no.", "0")
+  tab.click("Build")
+  expect is_in_sight(tab, ".field-error")
+  _ = walk(tab, "tab", to: "Salmon", height)
+}
+
 fn check_notice(tab: BrowserTab, words: Str) {
   wait(1s)
   expect notice(tab) == [words]
