@@ -77,7 +77,8 @@ is. Changing a setting ends a journey, and leaves its stop picked.
   scrolls no further than that takes.
 - If "Look up a part" can't stay in sight too, the caption wins, and the list keeps the keyboard.
 - Each control that Tab or Shift+Tab reaches comes into sight. For the caption itself, which may be
-  too tall, some of it does.
+  too tall, some of it does. A complaint about the dam's number shows only while its field or
+  "Build" has the keyboard, since it floats over other controls.
 - The notice covers no part of the unzoomed dam, no zoom button and no traveler. It floats in the
   sky, but on a phone on its side, down to 568 by 320 and 640 by 280, it takes the foot of the
   panel. In a squat upright window, the picture shrinks a little to make room for it.

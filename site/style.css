@@ -49,6 +49,9 @@ h1 { margin: 0 auto 0 0; font-size: 1.9rem; font-weight: 700; }
   white-space: normal;
 }
 
+/* It floats over other controls, so it goes when the keyboard does. */
+.seed:not(:focus-within) .field-error { display: none; }
+
 .stage { grid-area: stage; position: relative; background: linear-gradient(#cde8f4, #eef5ee 55%, var(--paper)); }
 
 .frame { height: 100%; container-type: size; }
