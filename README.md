@@ -7,8 +7,8 @@ them. It's HTML and SVG, written in Stet, whose pages are experimental.
 - **Peel** slices away from front to back, or choose one under the picture. The keys are P and B.
 - **Scroll or pinch** to zoom, and drag to pan.
 - **Tap** any part, pipe, cable or gallery to light its whole route through the hidden slices. The
-  caption says what feeds it and what it feeds, and each name there leads on. Escape closes it.
-  "Look up a part" reaches all of them without a pointer.
+  caption says what feeds it and what it feeds, and each name there leads on, as does its number in
+  the picture. Escape closes it. "Look up a part" reaches all of them without a pointer.
 - **Follow** the water, the power, the people or the salmon, and the page zooms and peels along
   their way, stop by stop.
 - **Shut** a gate, or **switch off** the switch room or a fuse box, by the button in its caption,
@@ -28,12 +28,10 @@ To run it you need Node 22.15 or later, and some tests need Chromium.
 
 ## Which salmon
 
-**A question for the owner: should a ladder get more pools for a weaker salmon?** The ticket lets
-any kind be chosen, but the brief says that no step exceeds a salmon's leap, and a ladder is built
-for its dam's own kind. Dam 6 has a step of 127 cm, which only a Chinook can leap. More pools need
-more room, and would move the rooms and pipes that a child has picked, shut or searched. So for now
-the dam stays as it is, and a kind that can't climb it can't be chosen. Of the first 3,000 dams,
-20% take pink salmon, 45% sockeye, 71% coho and all of them Chinook.
+A ladder is built for its dam's own kind, and gets no more pools for a weaker one. So a kind that
+can't climb it can't be chosen. Dam 6, which `/` opens, has a step of 127 cm, which only a Chinook
+can leap. Of the first 3,000 dams, 20% take pink salmon, 45% sockeye, 71% coho and all of them
+Chinook.
 
 - A kind can be chosen just when it can leap the ladder's tallest step. The chooser lists the others
   grayed out, says why, and names dam 2, which every kind can climb.
@@ -74,7 +72,7 @@ is. Changing a setting ends a journey, and leaves its stop picked.
 
 - However a thing is picked, its caption's name is in sight at once, even if it was already picked.
   So is its gate's or switch's button, or on a journey Back and Next (or Finish) instead. The page
-  scrolls no further than that takes.
+  scrolls no further than that takes. Working a gate or a switch isn't a pick.
 - If "Look up a part" can't stay in sight too, the caption wins, and the list keeps the keyboard.
 - Each control that Tab or Shift+Tab reaches comes into sight. For the caption itself, which may be
   too tall, some of it does. A complaint about the dam's number shows only while its field or
@@ -203,6 +201,12 @@ each slice, on the lit route and in the thumbnails, and the dim rooms, the gates
 the town. They check that a stopped machine has the class that pauses it, but can't watch it move.
 On a 390 by 700 phone, they tap every gate and switch of dams 1 and 6, and see its button.
 
+**What stays in sight, and a tap on a number.** In Chromium, the tests ask the browser what's on top
+at each edge of a name, a button or whatever has the keyboard. They try every way of picking, and
+Tab and Shift+Tab, in six windows from 320 by 568 to 1366 by 657, and the notice in eleven, on one
+of the tallest dams. In four captions of dam 6, they compare a click on each number with one on its
+line. No real phone or other browser has been tried.
+
 ## Limits
 
 - The slices stay together, so lit parts from different slices can cover each other. What's picked
@@ -224,8 +228,8 @@ On a 390 by 700 phone, they tap every gate and switch of dams 1 and 6, and see i
 | reader.stet, camera.stet | What's being looked at, and from where |
 | The rest | The controls, the panel and its words |
 
-Some tests spell out dams 1 and 6, or need the parts that overlap in dams 1, 89 and 9135. A change
-to the builder can give those seeds other layouts.
+Some tests spell out dams 1, 4 and 6, or need the parts that overlap in dams 1, 6, 89 and 9135. A
+change to the builder can give those seeds other layouts.
 
 The page uses Stet's look, icons, tabs, shortcuts and extra/zoomable. It leaves out combobox, since
 a child who can't spell "turbine" can still pick it from a plain list; menus, since the four kinds
