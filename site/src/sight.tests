@@ -159,6 +159,16 @@ test "the list stays in sight when there's room for it and a longer caption" {
   }
 }
 
+test "working a switch doesn't scroll back to its name, so its lines can be watched" {
+  set_time_limit(120s)
+  tab = open_at(390, 700, :finger)
+  look_up(tab, "Switch room")
+  swipe_to_end(tab)
+  tab.tap("Switch off")
+  wait(1s)
+  expect is_in_sight(tab, ".lever button") and is_in_sight(tab, ".feeds .mention:last-child")
+}
+
 // The caption may be taller than the window, so some of it is enough.
 fn check_keyboard_shows(tab: BrowserTab, height: Int) {
   if not tab.is_focused(css(".caption")) {
