@@ -10,7 +10,7 @@ cd "$(dirname "$0")/.."
 
 first=${1:-1}
 last=${2:-$(sed -n 's/^pub const last_seed = //p' site/src/build/dam.stet | tr -d _)}
-batch=5000
+batch=2500
 
 mkdir -p tmp/every_seed
 for from in $(seq "$first" "$batch" "$last"); do
