@@ -24,8 +24,15 @@ fn shows_at(tab: BrowserTab, selector: Str, x: F64, y: F64) -> Bool {
   tab.count(css("{selector}:hover")) == 1
 }
 
+// Chromium keeps what's tapped pressed for a moment of real time, which `wait` doesn't hurry. When
+// it lets go, it gives that element :hover, wherever the pointer has gone since.
+fn let_tap_end(tab: BrowserTab) {
+  while tab.count(css(":active")) > 0 {}
+}
+
 // The browser is asked what's on top just inside each of the element's four edges.
 fn is_in_sight(tab: BrowserTab, selector: Str) -> Bool {
+  let_tap_end(tab)
   box = tab.bounding_box(css(selector))
   (x, y) = (box.x + box.width / 2.0, box.y + box.height / 2.0)
   (across, down) = (box.width / 2.0 - 2.0, box.height / 2.0 - 2.0)
