@@ -1,4 +1,5 @@
 import test_tabs { css, open_blank_tab, open_tab, wait }
+import ./helpers { build, chosen_slice }
 
 with test_tabs
 
@@ -9,8 +10,7 @@ test "a dam's number is in the address, so it can be shared and gone back to" {
   expect tab.value("Dam no.") != "42" and tab.address() == "/?dam={tab.value("Dam no.")}"
   tab.back()
   expect tab.value("Dam no.") == "42"
-  tab.type("Dam no.", "7")
-  tab.click("Build")
+  build(tab, 7)
   expect tab.address() == "/?dam=7"
 }
 
@@ -38,10 +38,9 @@ test "a number that's out of range is answered with the range, even on a small p
 
 test "the keys peel, put back and close, but not while a number is being typed" {
   tab = open_tab("/?dam=1")
-  chosen = css("[role=tab][aria-selected=true]")
   for key in ["b", "p", "p", "b"] { tab.press(key) }
   tab.press_in("Dam no.", "p")
-  expect tab.texts(chosen) == ["2. Elevator"]
+  expect chosen_slice(tab) == "2. Elevator"
   tab.click("Water")
   tab.press("escape")
   expect tab.texts(css("h2")) == ["Silver Creek Dam"]

@@ -1,16 +1,9 @@
 import test_tabs { BrowserTab, css, open_tab }
 import ./build/dam { Dam }
+import ./helpers { build, look_up, notice, work }
 import ./rules/caption { name_of }
 
 with test_tabs
-
-pub fn look_up(tab: BrowserTab, name: Str) { tab.type("Look up a part", name) }
-
-// Presses the button in a part's caption, which stays open.
-pub fn work(tab: BrowserTab, name: Str, button: Str) {
-  look_up(tab, name)
-  tab.click(button)
-}
 
 fn troubles(tab: BrowserTab, name: Str) -> List<Text> {
   look_up(tab, name)
@@ -117,16 +110,11 @@ test "a setting lasts through peeling, zooming and picking, but not a reload or 
   if each(true, false) {
     tab.reload()
   } else {
-    for seed in ["1", "6"] {
-      tab.type("Dam no.", seed)
-      tab.click("Build")
-    }
+    for seed in [1, 6] { build(tab, seed) }
   }
 
   expect troubles(tab, "Spillway gate").is_empty() and tab.is_visible("Shut the gate")
 }
-
-pub fn notice(tab: BrowserTab) -> List<Text> { tab.texts(css(".notice [role=status]")) }
 
 test "the notice counts each part that has lost power or water once, whatever is picked" {
   set_time_limit(120s)

@@ -1,9 +1,7 @@
 import test_tabs { BrowserTab, css, open_tab, wait }
-import ./controls { look_up, notice, work }
+import ./helpers { chosen_slice, look_up, notice, work }
 
 with test_tabs
-
-const chosen_slice = css("[role=tab][aria-selected=true]")
 
 fn open_slowly() -> BrowserTab {
   tab = open_tab("/?dam=1")
@@ -32,10 +30,10 @@ test "the slices peel themselves to keep the traveler in sight, going back as we
   tab.click("Power")
   for _ in 0..5 { tab.click("Next") }
   wait(6s)
-  expect tab.texts(chosen_slice) == ["7. Turbine"]
+  expect chosen_slice(tab) == "7. Turbine"
   tab.click("Back")
   wait(2s)
-  expect tab.texts(chosen_slice) == ["1. Turbine"]
+  expect chosen_slice(tab) == "1. Turbine"
 }
 
 test "a journey that's interrupted on the ladder moves nothing afterward" {
@@ -44,13 +42,13 @@ test "a journey that's interrupted on the ladder moves nothing afterward" {
   tab.click("Salmon")
   for _ in 0..3 { tab.click("Next") }
   wait(1s)
-  expect tab.count(css(".traveler")) == 1 and tab.texts(chosen_slice) == ["5. Ladder"]
+  expect tab.count(css(".traveler")) == 1 and chosen_slice(tab) == "5. Ladder"
 
   tab.click(each("Close", "Salmon", "New dam", "2 Lake by fish ladder"))
-  slice = tab.texts(chosen_slice)
+  slice = chosen_slice(tab)
   for _ in 0..10 {
     wait(1s)
-    expect tab.count(css(".traveler, .steps")) == 0 and tab.texts(chosen_slice) == slice
+    expect tab.count(css(".traveler, .steps")) == 0 and chosen_slice(tab) == slice
   }
 }
 

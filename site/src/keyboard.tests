@@ -1,6 +1,7 @@
 // Whatever a pointer can do or find out, the keyboard can too.
 import test_tabs { becomes_true, css, open_tab }
 import ./build/dam { Dam }
+import ./helpers { look_up, look_up_conduit }
 import ./picture/xray { check_shown }
 import ./rules/caption { name_of }
 
@@ -8,13 +9,13 @@ with test_tabs
 
 test "a drain can be picked without a pointer" {
   tab = open_tab("/?dam=6")
-  tab.type("Look up a part", "Drain from Washroom 1 to Sewage works")
+  look_up(tab, "Drain from Washroom 1 to Sewage works")
   expect tab.texts(css("h2, .mention b")) == ["Drain", "Washroom 1", "Sewage works"]
 }
 
 test "the duck can be found without a pointer" {
   tab = open_tab("/?dam=6")
-  tab.type("Look up a part", "Workshop 2")
+  look_up(tab, "Workshop 2")
   tab.press_in("There's the duck!", "enter")
   expect tab.texts(css(".hunt span")) == ["Cat", "Duck ✓", "Frog"]
 }
@@ -37,9 +38,8 @@ test "every conduit can be looked up, is uncovered, and shows just what a tap on
   set_time_limit(120s)
   plan = Dam(2).plan
   tab = open_tab("/?dam=2")
-  for id, conduit in plan.conduits {
-    ends = "from {name_of(plan, conduit.from)} to {name_of(plan, conduit.to)}"
-    tab.type("Look up a part", "{conduit.medium.title} {ends}")
+  for id in 0..plan.conduits.size {
+    look_up_conduit(tab, plan, id)
     expect tab.count(css(".front [data-conduit='{id}']")) > 0
     check_shown(tab, plan, :conduit(id))
   }
@@ -50,7 +50,7 @@ test "the keyboard finds each stray in the room where it's drawn, and nowhere el
   dam = Dam(each(1, 3))
   tab = open_tab("/?dam={dam.seed}")
   for id in 0..dam.plan.parts.size {
-    tab.type("Look up a part", name_of(dam.plan, id))
+    look_up(tab, name_of(dam.plan, id))
     drawn = css(".front [data-part='{id}'] [data-stray]")
     expect tab.count(css(".caption .sighting")) == tab.count(drawn)
     if tab.count(drawn) == 0 { continue }

@@ -1,5 +1,6 @@
 import test_tabs { css, open_tab }
 import ./build/dam { Dam }
+import ./helpers { build, look_up }
 import ./rules/ladder { Salmon }
 
 with test_tabs
@@ -63,7 +64,7 @@ test "every part can be looked up, is uncovered, and has just its neighbors in i
       if conduit.from == id { feeds.push(name_of(plan, conduit.to)) }
     }
 
-    tab.type("Look up a part", name_of(plan, id))
+    look_up(tab, name_of(plan, id))
     expect tab.count(css(".front [data-part='{id}']")) == 1
     expect tab.texts(css(".fed-by b")) == fed_by and tab.texts(css(".feeds b")) == feeds
   }
@@ -71,9 +72,8 @@ test "every part can be looked up, is uncovered, and has just its neighbors in i
 
 test "a new dam drops the old one's caption" {
   tab = open_tab("/?dam=1")
-  tab.type("Look up a part", "Town")
+  look_up(tab, "Town")
   expect tab.is_visible("Nothing. Its route ends here.")
-  tab.type("Dam no.", "2")
-  tab.click("Build")
+  build(tab, 2)
   expect tab.texts(css("h2")) == [Dam(2).name]
 }

@@ -1,5 +1,6 @@
 import test_tabs { css, open_tab }
 import ./build/dam { Dam }
+import ./helpers { chosen_slice }
 
 with test_tabs
 
@@ -22,12 +23,11 @@ test "peeling shows each slice's own parts and conduits in turn, and stops at th
 
 test "a slice can be chosen and put back, and a new dam starts whole" {
   tab = open_tab("/?dam=1")
-  chosen = css("[role=tab][aria-selected=true]")
   tab.click("7. Turbine")
   tab.click("Put back")
-  expect tab.texts(chosen) == ["6. Bends"]
+  expect chosen_slice(tab) == "6. Bends"
   tab.click("New dam")
-  expect tab.texts(chosen) == ["1. Turbine"]
+  expect chosen_slice(tab) == "1. Turbine"
 }
 
 test "as the pools are drawn, no step from the river to the lake is more than a leap" {

@@ -1,7 +1,7 @@
 // On a phone the page scrolls, and the picture stays at its top.
 import test_tabs { BrowserTab, css, open_blank_tab, wait }
 import ./build/dam { Dam }
-import ./controls { work }
+import ./helpers { drawing, work }
 import ./rules/supply { control_of }
 
 with test_tabs
@@ -51,7 +51,7 @@ test "the button and the notice stay in sight when the page has been scrolled to
   tab.tap("Close")
   tab.scroll_by(css(".hunt"), 0.0, 2000.0)
   wait(1s)
-  tab.tap(css(".front [data-part='{Dam(6).plan.first_of(:fuse_box)}']"))
+  tab.tap(css(drawing(".front", "Fuse box 1")))
   tab.scroll_by(css(".hunt"), 0.0, 2000.0)
   wait(1s)
   expect not is_on_screen(tab, css("h1"))

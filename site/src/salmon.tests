@@ -1,6 +1,6 @@
 import test_tabs { BrowserTab, css, open_blank_tab, open_tab, wait }
 import ./build/dam { Dam, Seed }
-import ./controls { look_up, notice, work }
+import ./helpers { build, chosen_slice, look_up, notice, work }
 import ./rules/caption { name_of }
 import ./rules/hideouts { hideouts_in }
 import ./words { gentle_dam }
@@ -8,7 +8,6 @@ import ./words { gentle_dam }
 with test_tabs
 
 const chooser = "Kind of salmon"
-const chosen_slice = css("[role=tab][aria-selected=true]")
 const fish_ladder = "Fish ladder from Counting window to Lake"
 
 // Every grown salmon is filled with the color of the group that's round the whole picture.
@@ -34,11 +33,6 @@ fn check_swimming(tab: BrowserTab, kind: Salmon) {
 fn choose(tab: BrowserTab, label: Str) { tab.type(chooser, label) }
 
 fn color_in(seed: Int) -> Text? { open_tab("/?dam={seed}").attribute(painted, "color") }
-
-fn build(tab: BrowserTab, seed: Int) {
-  tab.type("Dam no.", "{seed}")
-  tab.click("Build")
-}
 
 test "a salmon in the address outlasts a reload and Back, but doesn't follow to another dam" {
   tab = open_tab("/?dam=4&salmon=chinook")
@@ -145,14 +139,14 @@ test "choosing leaves the caption, the slice, the zoom, the gates and the finds 
   look_up(tab, fish_ladder)
   tab.click("Zoom in")
   wait(2s)
-  (slice, place) = (tab.texts(chosen_slice), tab.bounding_box(css(".cutaway")))
-  expect slice != ["1. Turbine"] and tab.is_enabled("Show all")
+  (slice, place) = (chosen_slice(tab), tab.bounding_box(css(".cutaway")))
+  expect slice != "1. Turbine" and tab.is_enabled("Show all")
 
   choose(tab, "Sockeye")
   wait(2s)
   check_swimming(tab, :sockeye)
   expect tab.texts(css("h2")) == ["Fish ladder"]
-  expect tab.texts(chosen_slice) == slice and tab.bounding_box(css(".cutaway")) == place
+  expect chosen_slice(tab) == slice and tab.bounding_box(css(".cutaway")) == place
   expect tab.texts(css(".hunt span")) == ["Cat ✓", "Duck", "Frog"]
   expect notice(tab) == ["3 parts have lost power or water."]
 
@@ -228,7 +222,7 @@ test "typing P in the chooser picks Pink, and doesn't peel" {
   tab = open_tab("/?dam=2&salmon=coho")
   tab.press_in(chooser, "p")
   check_swimming(tab, :pink)
-  expect tab.texts(chosen_slice) == ["1. Turbine"]
+  expect chosen_slice(tab) == "1. Turbine"
 }
 
 test "the keys can't reach a kind that's grayed out" {

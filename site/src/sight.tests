@@ -1,7 +1,7 @@
 // What's in sight is inside the window, and covered by nothing.
 import test_tabs { BrowserTab, css, open_blank_tab, wait }
 import ./build/dam { Dam }
-import ./controls { look_up, notice, work }
+import ./helpers { build, drawing, look_up, notice, work }
 
 with test_tabs
 
@@ -58,8 +58,6 @@ fn check_caption_shows(tab: BrowserTab, name: Str) {
   }
 }
 
-fn first_gate(layer: Str) -> Text { css("{layer} [data-part='{Dam(6).plan.first_of(:intake)}']") }
-
 const water_stops = ["Lake", "Inlet", "Intake gate 1", "Penstock", "Turbine 1", "Tailrace", "River"]
 
 test "a part that's looked up at the end of a phone's page shows its name and its button" {
@@ -79,7 +77,7 @@ test "a tap in the picture or the caption shows the new name on a phone on its s
   set_time_limit(120s)
   tab = open_at(844, 390, :finger)
   swipe_to_end(tab)
-  tab.tap(first_gate(".front"))
+  tab.tap(css(drawing(".front", "Intake gate 1")))
   check_caption_shows(tab, "Intake gate 1")
   swipe_to_end(tab)
   tab.tap(css(".mention b", text: "Turbine 1"))
@@ -130,7 +128,7 @@ test "however a thing is picked, and wherever the page was scrolled, its caption
 
   // The second time, the gate is already picked and lit.
   for layer in [".front", ".xray"] {
-    tab.click(first_gate(layer))
+    tab.click(css(drawing(layer, "Intake gate 1")))
     check_caption_shows(tab, "Intake gate 1")
     swipe_to_end(tab)
   }
@@ -236,8 +234,7 @@ test "a complaint about the dam's number doesn't cover the controls that Tab goe
   set_time_limit(120s)
   (width, height, pointer) = each((320, 568, Pointer.finger), (1366, 768, Pointer.mouse))
   tab = open_at(width, height, pointer)
-  tab.type("Dam no.", "0")
-  tab.click("Build")
+  build(tab, 0)
   expect is_in_sight(tab, ".field-error")
   _ = walk(tab, "tab", to: "Salmon", height)
 }
@@ -262,7 +259,7 @@ test "the notice leaves the dam and the zoom buttons in sight on a small phone o
   set_time_limit(120s)
   (width, height) = each((568, 320), (640, 280))
   tab = open_at(width, height, :finger)
-  tab.tap(first_gate(".front"))
+  tab.tap(css(drawing(".front", "Intake gate 1")))
   tab.tap("Shut the gate")
   check_notice(tab, "3 parts have lost power or water.")
   expect is_dam_clear(tab)

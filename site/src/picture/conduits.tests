@@ -1,11 +1,9 @@
 import test_tabs { BrowserTab, css, open_tab }
 import ../build/dam { Dam }
 import ../build/shape { deck }
-import ../controls { work }
-import ../rules/caption { name_of }
-import ../rules/plan { Plan }
+import ../helpers { look_up, look_up_conduit, parts_named, work }
 import ../rules/route { route_of }
-import ../rules/supply { named, stopped_in }
+import ../rules/supply { stopped_in }
 import ./course { runs_in, runs_of }
 
 with test_tabs
@@ -28,7 +26,7 @@ test "the canteen's drain and its water pipe are lit in different colors, whiche
   pipe = dam.plan.conduits.find_where(c => c.medium == :water_pipe and c.to == canteen)
     else panic("no pipe")
   tab = open_tab("/?dam=10")
-  tab.type("Look up a part", "Canteen")
+  look_up(tab, "Canteen")
   for z, role in dam.shape.slices {
     tab.click("{z + 1}. {role.title}")
     expect are_plainly_different(
@@ -45,12 +43,6 @@ fn go_together(a: [Int], b: [Int]) -> Bool {
 
 const drain_in_key = ".legend li:nth-child(2) path[stroke]:not(.flecks)"
 
-fn look_up(tab: BrowserTab, plan: Plan, id: Int) {
-  conduit = plan.conduits[id]
-  ends = "from {name_of(plan, conduit.from)} to {name_of(plan, conduit.to)}"
-  tab.type("Look up a part", "{conduit.medium.title} {ends}")
-}
-
 test "every drain glows in the key's color for drains, and nothing else glows like one" {
   set_time_limit(120s)
   plan = Dam(10).plan
@@ -62,7 +54,7 @@ test "every drain glows in the key's color for drains, and nothing else glows li
   for id, conduit in plan.conduits {
     is_first = not plan.conduits[..id].any(earlier => earlier.medium == conduit.medium)
     if conduit.medium != :drain and not is_first { continue }
-    look_up(tab, plan, id)
+    look_up_conduit(tab, plan, id)
     glow = stroke_of(tab, "[data-lit='{id}']")
     if conduit.medium == :drain { drains.push(glow) } else { others.push(glow) }
   }
@@ -77,7 +69,7 @@ test "each slice's thumbnail has its lit drains in the key's color, and nothing 
   dam = Dam(10)
   tab = open_tab("/?dam=10")
   key = tab.attribute(css(drain_in_key), "stroke") else panic("it has no stroke")
-  tab.type("Look up a part", "Sewage works")
+  look_up(tab, "Sewage works")
   route = route_of(dam.plan, :part(dam.plan.first_of(:sewage_tank)))
   drains = route.filter(id => dam.plan.conduits[id].medium == :drain)
   for z in 0..dam.shape.slices.size {
@@ -89,7 +81,7 @@ test "each slice's thumbnail has its lit drains in the key's color, and nothing 
 test "a caption's line for a drain has the key's color too, and its line for a water pipe hasn't" {
   tab = open_tab("/?dam=10")
   key = tab.attribute(css(drain_in_key), "stroke") else panic("it has no stroke")
-  tab.type("Look up a part", "Canteen")
+  look_up(tab, "Canteen")
   expect tab.texts(css(".mention[style*='{key}'] small")) == ["by drain"]
 }
 
@@ -110,7 +102,7 @@ test "in every slice, just the stopped conduits are empty, and a shut gate's inl
   set_time_limit(120s)
   dam = Dam(6)
   names = outages()[each(0, 1)]
-  closed = named(dam.plan, names)
+  closed = parts_named(dam.plan, names)
   stopped = stopped_in(dam.plan, closed)
   tab = open_tab("/?dam=6")
   for name in names { work(tab, name, css(".lever button")) }
@@ -132,11 +124,11 @@ test "a route lights what has stopped too, and draws that empty and still" {
   set_time_limit(120s)
   dam = Dam(6)
   names = outages()[each(0, 1)]
-  closed = named(dam.plan, names)
+  closed = parts_named(dam.plan, names)
   stopped = stopped_in(dam.plan, closed)
   tab = open_tab("/?dam=6")
   for name in names { work(tab, name, css(".lever button")) }
-  tab.type("Look up a part", "Lake")
+  look_up(tab, "Lake")
   route = route_of(dam.plan, :part(dam.plan.first_of(:lake)))
   expect stopped.all(id => route.has(id)) and tab.count(css("[data-lit]")) == route.size
   for id in route {

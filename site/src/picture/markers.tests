@@ -1,7 +1,7 @@
 import test_tabs { BoundingBox, BrowserTab, css, open_tab, wait }
 import ../build/dam { Dam }
-import ../controls { look_up }
-import ../rules/caption { caption_of, name_of }
+import ../helpers { chosen_slice, drawing, look_up }
+import ../rules/caption { caption_of }
 
 test "each of a caption's numbers is where its own part shows, and clear of the others" {
   check_markers(Dam(each(1, 2, 3, 6, 9135)))
@@ -77,12 +77,6 @@ fn is_within(place: Point, area: Area) -> Bool {
   area.x <= place.x <= area.x + area.width and area.y <= place.y <= area.y + area.height
 }
 
-fn id_of(name: Str) -> Int {
-  plan = Dam(6).plan
-  plan.parts_where(_ => true).first_where(id => name_of(plan, id) == name)
-    else panic("dam 6 has no such part")
-}
-
 fn number_box(tab: BrowserTab, number: Int) -> BoundingBox {
   tab.bounding_box(css(".marker", text: "{number}"))
 }
@@ -91,7 +85,7 @@ fn number_box(tab: BrowserTab, number: Int) -> BoundingBox {
 fn is_middle_on(tab: BrowserTab, number: Int, name: Str) -> Bool {
   box = number_box(tab, number)
   (x, y) = (box.x + (box.width - 1.0) / 2.0, box.y + (box.height - 1.0) / 2.0)
-  part = tab.bounding_box(css(".xray [data-part='{id_of(name)}']"))
+  part = tab.bounding_box(css(drawing(".xray", name)))
   part.overlaps(BoundingBox { x, y, width: 1.0, height: 1.0 })
 }
 
@@ -139,7 +133,7 @@ test "a click on a number picks its part, whatever is behind it" with test_tabs 
   set_time_limit(120s)
   tab = open_at_canteen()
   click_number(tab, 3, 0.0, 0.0)
-  expect tab.texts(css("[role=tab][aria-selected=true], h2")) == ["2. Elevator", "Fuse box 2"]
+  expect chosen_slice(tab) == "2. Elevator" and tab.texts(css("h2")) == ["Fuse box 2"]
   look_up(tab, "Canteen")
   click_number(tab, 2, -0.6, -0.6)
   expect tab.texts(css("h2")) == ["Water filter"]
@@ -159,10 +153,9 @@ test "a drag that starts on a number pans the picture, and picks nothing" with t
   expect number_box(tab, 2).x > before.x + 40.0 and tab.texts(css("h2")) == ["Canteen"]
 }
 
-// The caption, the slice in front, any journey, and where the camera is.
-fn outcome(tab: BrowserTab) -> (List<Text>, BoundingBox) {
-  words = tab.texts(css("[role=tab][aria-selected=true], .steps span, .caption"))
-  (words, tab.bounding_box(css(".cutaway")))
+// Any journey, the caption, the slice in front, and where the camera is.
+fn outcome(tab: BrowserTab) -> (List<Text>, Text, BoundingBox) {
+  (tab.texts(css(".steps span, .caption")), chosen_slice(tab), tab.bounding_box(css(".cutaway")))
 }
 
 test "all of each number does just what its line in the caption does" with test_tabs {

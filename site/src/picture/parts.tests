@@ -1,15 +1,9 @@
 import test_tabs { css, open_tab }
 import ../build/dam { Dam }
-import ../controls { look_up, work }
-import ../rules/supply { named }
+import ../helpers { drawing, look_up, work }
 import ./props { drained }
 
 with test_tabs
-
-// Selects a part's drawing in dam 6, whether that's in the front slice or on the lit route.
-fn drawing(layer: Str, name: Str) -> Text {
-  "{layer} [data-part='{named(Dam(6).plan, [name])[0]}']"
-}
 
 test "just the rooms without power go dim, and their names and strays are drawn over that" {
   set_time_limit(120s)

@@ -1,5 +1,6 @@
 import test_tabs { BrowserTab, css, open_tab }
 import ../build/dam { last_seed }
+import ../helpers { look_up }
 import ../rules/caption { caption_of, name_of }
 import ../rules/catalog { Medium, System }
 import ../rules/journey { stops_of }
@@ -13,7 +14,7 @@ with test_tabs
 test "the town lights everything back to the lake, in slices that have been peeled away too" {
   plan = Dam(1).plan
   tab = open_tab("/?dam=1")
-  tab.type("Look up a part", "Town")
+  look_up(tab, "Town")
 
   ids = plan.parts_where(_ => true)
   lit = ids.filter(id => tab.count(css(".xray [data-part='{id}']")) > 0)
@@ -32,7 +33,7 @@ test "a conduit in a hidden slice glows where that slice is" {
   plan = Dam(1).plan
   shaft = plan.conduits.find_last_where(conduit => conduit.medium == :shaft) else panic("no shaft")
   tab = open_tab("/?dam=1")
-  tab.type("Look up a part", "Lake")
+  look_up(tab, "Lake")
 
   // The seventh slice is 204 to the right and 120 up, and a shaft rises from 100 to 120.
   x = plan.conduits[shaft].path[0].x * 20 + 10 + 204
@@ -43,7 +44,7 @@ test "a conduit in a hidden slice glows where that slice is" {
 test "the numbers in a caption are on the same parts in the picture" {
   plan = Dam(1).plan
   tab = open_tab("/?dam=1")
-  tab.type("Look up a part", "Turbine 1")
+  look_up(tab, "Turbine 1")
   expect tab.texts(css(".mention .key, .mention b"))
     == ["1", "Intake gate 1", "2", "River", "3", "Turbine hall 1"]
   expect tab.texts(css("[data-marks='{plan.first_of(:intake)}']")) == ["1"]
@@ -53,7 +54,7 @@ test "the numbers in a caption are on the same parts in the picture" {
 
 test "a route stays lit while slices are peeled, and goes out at a tap on the rock" {
   tab = open_tab("/?dam=1")
-  tab.type("Look up a part", "Spillway gate")
+  look_up(tab, "Spillway gate")
   tab.click("Peel")
   expect tab.count(css(".xray")) == 1
   tab.click(css(".front .rock"))
@@ -89,7 +90,7 @@ test "every part shows its own route, caption and numbers" {
   plan = Dam(last_seed).plan
   tab = open_tab("/?dam={last_seed}")
   for id in 0..plan.parts.size {
-    tab.type("Look up a part", name_of(plan, id))
+    look_up(tab, name_of(plan, id))
     check_shown(tab, plan, :part(id))
   }
 }
@@ -134,7 +135,7 @@ test "a journey lights its whole way, and whatever else meets the stop that it's
 test "the page lays its conduits just where the inspected dam has them" {
   dam = Dam(each(6, 31_337, last_seed))
   tab = open_tab("/?dam={dam.seed}")
-  tab.type("Look up a part", "Switch room")
+  look_up(tab, "Switch room")
   for id in route_of(dam.plan, :part(dam.plan.first_of(:switch_room))) {
     expect tab.attribute(css("[data-lit='{id}'] .beam"), "d")
       == line_through(course_of(dam, id).map(waypoint => waypoint.in_picture()))
@@ -156,7 +157,7 @@ test "a washroom isn't hidden by the turbine hall that was peeled away from it" 
   plan = Dam(89).plan
   washroom = plan.first_of(:washroom)
   tab = open_tab("/?dam=89")
-  tab.type("Look up a part", "Washroom 1")
+  look_up(tab, "Washroom 1")
   expect shows_at(tab, :part(washroom), spot_of(plan.parts[washroom], 0).in_picture())
 }
 
@@ -168,7 +169,7 @@ test "nothing is painted over the part that's picked" {
   tab.set_reduced_motion(true)
   for id, part in dam.plan.parts {
     if part.kind.is_open_water() { continue }
-    tab.type("Look up a part", name_of(dam.plan, id))
+    look_up(tab, name_of(dam.plan, id))
 
     // What stands outdoors doesn't fill its corners.
     middle = spot_of(part, 0).in_picture()
@@ -204,7 +205,7 @@ test "only a number is painted over a conduit that's picked, wherever it changes
 
 test "two rooms whose corners meet in the picture each show their number" {
   tab = open_tab("/?dam=1")
-  tab.type("Look up a part", "Water filter")
+  look_up(tab, "Water filter")
   boxes = tab.bounding_boxes(css(".marker circle"))
   for i, box in boxes {
     for other in boxes[..i] {

@@ -1,18 +1,12 @@
 import ../build/dam { Dam }
+import ../helpers { parts_named }
 import ./caption { name_of }
 import ./catalog { Medium }
 import ./samples { join, part_at, plan_of }
 
-pub fn named(plan: Plan, names: [Str]) -> List<Int> {
-  names.map(name => {
-    plan.parts_where(_ => true).find_where(id => name_of(plan, id) == name)
-      else panic("there's no {name}")
-  })
-}
-
 // Names the conduits that stop, leaving out the wires, which are counted.
 fn outage(plan: Plan, closed: [Str]) -> (List<Text>, Int) {
-  stopped = stopped_in(plan, named(plan, closed)).map(id => copy plan.conduits[id])
+  stopped = stopped_in(plan, parts_named(plan, closed)).map(id => copy plan.conduits[id])
   names = stopped
     .filter(conduit => conduit.medium != :wire)
     .map(conduit => "{conduit.medium.name} from {name_of(plan, conduit.from)}")
@@ -62,7 +56,8 @@ test "the spillway gate stops only the spillway" {
 
 test "a part that has no gate or switch can't be closed" {
   plan = Dam(6).plan
-  expect stopped_in(plan, named(plan, ["Lake", "Turbine 1", "Pylon", "Water filter"])).is_empty()
+  expect stopped_in(plan, parts_named(plan, ["Lake", "Turbine 1", "Pylon", "Water filter"]))
+    .is_empty()
 }
 
 test "a ring of fuse boxes doesn't keep itself alive" {
