@@ -20,19 +20,19 @@ fn open_at(width: Int, height: Int, pointer: Pointer) -> BrowserTab {
 // Whether the element is on top at this point of the window. A point outside it fails the test.
 fn shows_at(tab: BrowserTab, selector: Str, x: F64, y: F64) -> Bool {
   page = tab.bounding_box(css("html"))
-  tab.point_at(css("html"), x - page.x, y - page.y)
-  tab.count(css("{selector}:hover")) == 1
-}
 
-// Chromium keeps what's tapped pressed for a moment of real time, which `wait` doesn't hurry. When
-// it lets go, it gives that element :hover, wherever the pointer has gone since.
-fn let_tap_end(tab: BrowserTab) {
-  while tab.count(css(":active")) > 0 {}
+  // A moment after a tap, Chromium gives :hover back to what was tapped. That's in real time, which
+  // `wait` doesn't hurry, and it can spoil one answer. An element that's covered misses twice.
+  for _ in 0..2 {
+    tab.point_at(css("html"), x - page.x, y - page.y)
+    if tab.count(css("{selector}:hover")) == 1 { return true }
+  }
+
+  false
 }
 
 // The browser is asked what's on top just inside each of the element's four edges.
 fn is_in_sight(tab: BrowserTab, selector: Str) -> Bool {
-  let_tap_end(tab)
   box = tab.bounding_box(css(selector))
   (x, y) = (box.x + box.width / 2.0, box.y + box.height / 2.0)
   (across, down) = (box.width / 2.0 - 2.0, box.height / 2.0 - 2.0)
