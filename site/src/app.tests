@@ -1,5 +1,5 @@
-import test_tabs { css, open_blank_tab, open_tab, wait }
-import ./helpers { build, chosen_slice }
+import test_tabs { css, open_tab, wait }
+import ./helpers { build, chosen_slice, open_at }
 
 with test_tabs
 
@@ -27,8 +27,7 @@ test "a bad number builds nothing" {
 }
 
 test "a number that's out of range is answered with the range, even on a small phone" {
-  tab = open_tab("/?dam=42")
-  tab.resize(320, 568)
+  tab = open_at(320, 568, :mouse, dam: 42)
   tab.type("Dam no.", each("0", "100000", "-3"))
   tab.click("Build")
   expect tab.is_visible("Try a whole number from 1 to 99999.")
@@ -47,8 +46,7 @@ test "the keys peel, put back and close, but not while a number is being typed" 
 }
 
 test "a drag that starts on a part pans the picture, and doesn't pick the part" {
-  tab = open_tab("/?dam=1")
-  tab.resize(1440, 900)
+  tab = open_at(1440, 900, :mouse, dam: 1)
   tab.click("Zoom in")
   wait(1s)
   hall = css(".front [data-part='4']")
@@ -65,10 +63,7 @@ test "a drag that starts on a part pans the picture, and doesn't pick the part" 
 }
 
 test "the page fits a phone, where a finger can pick a part" {
-  tab = open_blank_tab()
-  tab.add_touch_screen()
-  tab.resize(390, 800)
-  tab.visit("/?dam=1")
+  tab = open_at(390, 800, :finger, dam: 1)
   tab.tap(css(".front [data-part='4']"))
   expect tab.texts(css("h2")) == ["Turbine hall 1"]
   expect not tab.overflows_horizontally(css("html"))

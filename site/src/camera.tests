@@ -1,19 +1,11 @@
-import test_tabs { BrowserTab, css, open_blank_tab, open_tab, wait }
+import test_tabs { BrowserTab, css, open_tab, wait }
+import ./helpers { open_at }
 
 with test_tabs
 
 const stage = css(".stage")
 const picture = css(".cutaway")
 const hall = css(".front [data-part='4']")
-
-fn open_on_phone() -> BrowserTab {
-  tab = open_blank_tab()
-  tab.add_touch_screen()
-  tab.resize(390, 800)
-  tab.visit("/?dam=1")
-  tab.set_frame_rate(5)
-  tab
-}
 
 // The middle of the target, from the stage's top left corner.
 fn middle_of(tab: BrowserTab, target: Str) -> Point {
@@ -37,7 +29,7 @@ fn picture_width(tab: BrowserTab) -> F64 { tab.bounding_box(picture).width }
 
 test "a pinch zooms by as much as the fingers spread, round what's between them, and picks nothing" {
   set_time_limit(120s)
-  tab = open_on_phone()
+  tab = open_at(390, 800, :finger, dam: 1)
   width = picture_width(tab)
   pinch(tab, middle_of(tab, hall), from: 30.0, to: 45.0)
   expect (picture_width(tab) - 1.5 * width).abs() < 1.0
@@ -61,7 +53,7 @@ test "a pinch zooms by as much as the fingers spread, round what's between them,
 
 test "a pinch on a journey takes the camera from the traveler, and doesn't end the journey" {
   set_time_limit(120s)
-  tab = open_on_phone()
+  tab = open_at(390, 800, :finger, dam: 1)
   width = picture_width(tab)
   tab.click("Salmon")
   for _ in 0..3 { tab.click("Next") }

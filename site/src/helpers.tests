@@ -1,8 +1,30 @@
 // The helpers that tests share. Start here for a new test of the page.
-import test_tabs { BrowserTab, css }
+import test_tabs { BrowserTab, css, open_blank_tab }
 import ./build/dam { Dam }
 import ./rules/caption { name_of }
 import ./rules/plan { Plan }
+
+// Opening the page
+
+pub type Pointer = finger | mouse
+
+// Opens a dam on a phone, or in any other window whose size matters. Otherwise `open_tab` will do.
+// There are five frames a second, so that waiting is cheap.
+pub fn open_at(
+  width: Int,
+  height: Int,
+  pointer: Pointer,
+  dam: Int = 6,
+  wants_less_motion: Bool = false,
+) -> BrowserTab {
+  tab = open_blank_tab()
+  if pointer == :finger { tab.add_touch_screen() }
+  if wants_less_motion { tab.set_reduced_motion(true) }
+  tab.resize(width, height)
+  tab.visit("/?dam={dam}")
+  tab.set_frame_rate(5)
+  tab
+}
 
 // What a reader does
 

@@ -1,5 +1,5 @@
 import test_tabs { BrowserTab, css, open_tab, wait }
-import ./helpers { chosen_slice, look_up, notice, work }
+import ./helpers { chosen_slice, look_up, notice, open_at, work }
 
 with test_tabs
 
@@ -74,8 +74,7 @@ test "another journey starts from its own first stop" {
 }
 
 test "the camera puts the traveler in the middle of a frame that's wider than the picture" {
-  tab = open_slowly()
-  tab.resize(1280, 600)
+  tab = open_at(1280, 600, :mouse, dam: 1)
   tab.click("Power")
   wait(4s)
   (traveler, stage) = (tab.bounding_box(css(".traveler")), tab.bounding_box(css(".stage")))

@@ -1,7 +1,7 @@
 // Whatever a pointer can do or find out, the keyboard can too.
 import test_tabs { becomes_true, css, open_tab }
 import ./build/dam { Dam }
-import ./helpers { look_up, look_up_conduit }
+import ./helpers { look_up, look_up_conduit, open_at }
 import ./picture/xray { check_shown }
 import ./rules/caption { name_of }
 
@@ -21,8 +21,7 @@ test "the duck can be found without a pointer" {
 }
 
 test "the keys scroll to the end of the picture's key on a laptop's short screen" {
-  tab = open_tab("/?dam=6")
-  tab.resize(1366, 657)
+  tab = open_at(1366, 657, :mouse)
   (caption, last_line) = (css(".caption"), css(".legend li:last-child"))
   bottom = tab.bounding_box(caption).y + tab.bounding_box(caption).height
   expect tab.bounding_box(last_line).y > bottom

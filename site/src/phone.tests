@@ -1,21 +1,12 @@
 // On a phone the page scrolls, and the picture stays at its top.
-import test_tabs { BrowserTab, css, open_blank_tab, wait }
+import test_tabs { BrowserTab, css, wait }
 import ./build/dam { Dam }
-import ./helpers { drawing, work }
+import ./helpers { drawing, open_at, work }
 import ./rules/supply { control_of }
 
 with test_tabs
 
 const height = 700
-
-fn open_on_phone(seed: Int) -> BrowserTab {
-  tab = open_blank_tab()
-  tab.add_touch_screen()
-  tab.resize(390, height)
-  tab.visit("/?dam={seed}")
-  tab.set_frame_rate(5)
-  tab
-}
 
 fn is_on_screen(tab: BrowserTab, target: Str) -> Bool {
   box = tab.bounding_box(target)
@@ -31,7 +22,7 @@ fn check_button_shows(tab: BrowserTab) {
 test "a tap on any gate or switch shows its name, its button and the picture, with no scrolling" {
   set_time_limit(240s)
   dam = Dam(each(1, 6))
-  tab = open_on_phone(dam.seed)
+  tab = open_at(390, 700, :finger, dam: dam.seed)
   for id, part in dam.plan.parts {
     if control_of(part.kind) is none { continue }
     tab.tap(css("[role=tab]:nth-of-type({part.block.z + 1})"))
@@ -46,7 +37,7 @@ test "a tap on any gate or switch shows its name, its button and the picture, wi
 
 test "the button and the notice stay in sight when the page has been scrolled to its end" {
   set_time_limit(120s)
-  tab = open_on_phone(6)
+  tab = open_at(390, 700, :finger)
   work(tab, "Fuse box 1", "Switch off")
   tab.tap("Close")
   tab.scroll_by(css(".hunt"), 0.0, 2000.0)
@@ -61,7 +52,7 @@ test "the button and the notice stay in sight when the page has been scrolled to
 
 test "the button still shows under the advice to open a gate" {
   set_time_limit(120s)
-  tab = open_on_phone(6)
+  tab = open_at(390, 700, :finger)
   for gate in ["Intake gate 2", "Intake gate 1"] { work(tab, gate, "Shut the gate") }
   tab.scroll_by(css(".hunt"), 0.0, -2000.0)
   wait(1s)

@@ -1,6 +1,6 @@
-import test_tabs { BrowserTab, css, open_blank_tab, open_tab, wait }
+import test_tabs { BrowserTab, css, open_tab, wait }
 import ./build/dam { Dam, Seed }
-import ./helpers { build, chosen_slice, look_up, notice, work }
+import ./helpers { build, chosen_slice, look_up, notice, open_at, work }
 import ./rules/caption { name_of }
 import ./rules/hideouts { hideouts_in }
 import ./words { gentle_dam }
@@ -201,8 +201,7 @@ fn young_rooms() -> Text {
 
 test "the keyboard stays on the chooser, and choosing adds no step for Back" {
   set_time_limit(120s)
-  tab = open_tab("/?dam=6")
-  tab.resize(1366, 768)
+  tab = open_at(1366, 768, :mouse)
   build(tab, 2)
   tab.focus("Salmon")
   for _ in 0..2 { tab.press("tab") }
@@ -234,10 +233,7 @@ test "the keys can't reach a kind that's grayed out" {
 
 test "on a small phone a finger reaches the chooser, and choosing doesn't scroll the page" {
   set_time_limit(120s)
-  tab = open_blank_tab()
-  tab.add_touch_screen()
-  tab.resize(320, 568)
-  tab.visit("/?dam=4")
+  tab = open_at(320, 568, :finger, dam: 4)
   tab.tap(chooser)
   expect tab.is_focused(chooser)
   place = tab.bounding_box(chooser)

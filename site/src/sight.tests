@@ -1,21 +1,9 @@
 // What's in sight is inside the window, and covered by nothing.
-import test_tabs { BrowserTab, css, open_blank_tab, wait }
+import test_tabs { BrowserTab, css, wait }
 import ./build/dam { Dam }
-import ./helpers { build, drawing, look_up, notice, work }
+import ./helpers { Pointer, build, drawing, look_up, notice, open_at, work }
 
 with test_tabs
-
-type Pointer = finger | mouse
-
-fn open_at(width: Int, height: Int, pointer: Pointer) -> BrowserTab {
-  tab = open_blank_tab()
-  if pointer == :finger { tab.add_touch_screen() }
-  tab.resize(width, height)
-  tab.set_reduced_motion(true)
-  tab.visit("/?dam=6")
-  tab.set_frame_rate(5)
-  tab
-}
 
 // Whether the element is on top at this point of the window. A point outside it fails the test.
 fn shows_at(tab: BrowserTab, selector: Str, x: F64, y: F64) -> Bool {
@@ -62,7 +50,7 @@ const water_stops = ["Lake", "Inlet", "Intake gate 1", "Penstock", "Turbine 1", 
 
 test "a part that's looked up at the end of a phone's page shows its name and its button" {
   set_time_limit(120s)
-  tab = open_at(390, 700, :finger)
+  tab = open_at(390, 700, :finger, wants_less_motion: true)
   for name in ["Canteen", "Intake gate 2"] {
     swipe_to_end(tab)
     look_up(tab, name)
@@ -75,7 +63,7 @@ test "a part that's looked up at the end of a phone's page shows its name and it
 
 test "a tap in the picture or the caption shows the new name on a phone on its side" {
   set_time_limit(120s)
-  tab = open_at(844, 390, :finger)
+  tab = open_at(844, 390, :finger, wants_less_motion: true)
   swipe_to_end(tab)
   tab.tap(css(drawing(".front", "Intake gate 1")))
   check_caption_shows(tab, "Intake gate 1")
@@ -86,7 +74,7 @@ test "a tap in the picture or the caption shows the new name on a phone on its s
 
 test "a switch that's looked up on a small laptop shows its name and its button" {
   set_time_limit(120s)
-  tab = open_at(1366, 625, :mouse)
+  tab = open_at(1366, 625, :mouse, wants_less_motion: true)
   swipe_to_end(tab)
   look_up(tab, "Switch room")
   check_caption_shows(tab, "Switch room")
@@ -96,7 +84,7 @@ test "a switch that's looked up on a small laptop shows its name and its button"
 test "each stop of a journey shows its name, Back and Next on a phone, with no scrolling" {
   set_time_limit(240s)
   (width, height) = each((390, 700), (844, 390))
-  tab = open_at(width, height, :finger)
+  tab = open_at(width, height, :finger, wants_less_motion: true)
   tab.tap("Water")
   for i, stop in water_stops {
     if i > 0 { tab.tap("Next") }
@@ -124,7 +112,7 @@ fn swipe_to_start(tab: BrowserTab) {
 test "however a thing is picked, and wherever the page was scrolled, its caption is in sight" {
   set_time_limit(300s)
   (width, height, pointer) = each(windows)
-  tab = open_at(width, height, pointer)
+  tab = open_at(width, height, pointer, wants_less_motion: true)
 
   // The second time, the gate is already picked and lit.
   for layer in [".front", ".xray"] {
@@ -156,7 +144,7 @@ test "however a thing is picked, and wherever the page was scrolled, its caption
 
 test "the list stays in sight when there's room for it and a longer caption" {
   set_time_limit(120s)
-  tab = open_at(768, 1200, :mouse)
+  tab = open_at(768, 1200, :mouse, wants_less_motion: true)
   for name in ["Town", "Canteen", "Lake"] {
     look_up(tab, name)
     check_caption_shows(tab, name)
@@ -166,7 +154,7 @@ test "the list stays in sight when there's room for it and a longer caption" {
 
 test "working a switch doesn't scroll back to its name, so its lines can be watched" {
   set_time_limit(120s)
-  tab = open_at(390, 700, :finger)
+  tab = open_at(390, 700, :finger, wants_less_motion: true)
   look_up(tab, "Switch room")
   swipe_to_end(tab)
   tab.tap("Switch off")
@@ -200,14 +188,14 @@ fn walk(tab: BrowserTab, key: Str, to: Str, height: Int) -> Int {
 test "Shift+Tab brings each control out from behind the picture in an upright window" {
   set_time_limit(240s)
   (width, height) = each((683, 768), (768, 1024))
-  tab = open_at(width, height, :mouse)
+  tab = open_at(width, height, :mouse, wants_less_motion: true)
   while not tab.is_focused("Look up a part") { tab.press("tab") }
   expect walk(tab, "shift+tab", to: "New dam", height) > 8
 }
 
 test "Shift+Tab shows the switch room's nine lines, its switch and Close on a phone" {
   set_time_limit(240s)
-  tab = open_at(390, 700, :finger)
+  tab = open_at(390, 700, :finger, wants_less_motion: true)
   look_up(tab, "Switch room")
   swipe_to_end(tab)
   expect walk(tab, "shift+tab", to: "Switch off", height: 700) == 10
@@ -217,7 +205,7 @@ test "Shift+Tab shows the switch room's nine lines, its switch and Close on a ph
 test "every control that Tab or Shift+Tab reaches comes into sight, in every layout" {
   set_time_limit(300s)
   (width, height, pointer) = each(windows)
-  tab = open_at(width, height, pointer)
+  tab = open_at(width, height, pointer, wants_less_motion: true)
 
   // This has the most that can cover a control: the picture, the notice and a gate's button.
   work(tab, "Intake gate 1", "Shut the gate")
@@ -233,7 +221,7 @@ test "every control that Tab or Shift+Tab reaches comes into sight, in every lay
 test "a complaint about the dam's number doesn't cover the controls that Tab goes on to" {
   set_time_limit(120s)
   (width, height, pointer) = each((320, 568, Pointer.finger), (1366, 768, Pointer.mouse))
-  tab = open_at(width, height, pointer)
+  tab = open_at(width, height, pointer, wants_less_motion: true)
   build(tab, 0)
   expect is_in_sight(tab, ".field-error")
   _ = walk(tab, "tab", to: "Salmon", height)
@@ -258,7 +246,7 @@ fn is_dam_clear(tab: BrowserTab) -> Bool {
 test "the notice leaves the dam and the zoom buttons in sight on a small phone on its side" {
   set_time_limit(120s)
   (width, height) = each((568, 320), (640, 280))
-  tab = open_at(width, height, :finger)
+  tab = open_at(width, height, :finger, wants_less_motion: true)
   tab.tap(css(drawing(".front", "Intake gate 1")))
   tab.tap("Shut the gate")
   check_notice(tab, "3 parts have lost power or water.")
@@ -269,7 +257,7 @@ test "the notice leaves the dam and the zoom buttons in sight on a small phone o
 
 test "the notice leaves the traveler in sight at every stop" {
   set_time_limit(240s)
-  tab = open_at(568, 320, :finger)
+  tab = open_at(568, 320, :finger, wants_less_motion: true)
   work(tab, "Switch room", "Switch off")
   tab.tap("Water")
   for i, stop in water_stops {
@@ -295,8 +283,7 @@ test "shutting something hides neither the dam nor its own button, in a window o
     (932, 430),
     (1366, 520),
   )
-  tab = open_at(width, height, :finger)
-  tab.visit("/?dam={tallest_dam}")
+  tab = open_at(width, height, :finger, dam: tallest_dam, wants_less_motion: true)
   look_up(tab, "Switch room")
   picture = tab.bounding_box(css(".cutaway"))
   tab.tap("Switch off")
@@ -308,8 +295,7 @@ test "shutting something hides neither the dam nor its own button, in a window o
 test "the picture makes room for the notice in a squat upright window" {
   set_time_limit(120s)
   (width, height) = each((400, 400), (320, 454))
-  tab = open_at(width, height, :finger)
-  tab.visit("/?dam={tallest_dam}")
+  tab = open_at(width, height, :finger, dam: tallest_dam, wants_less_motion: true)
   work(tab, "Switch room", "Switch off")
   check_notice(tab, "37 parts have lost power or water.")
   expect is_dam_clear(tab)

@@ -1,6 +1,6 @@
-import test_tabs { BoundingBox, BrowserTab, css, open_tab, wait }
+import test_tabs { BoundingBox, BrowserTab, css, wait }
 import ../build/dam { Dam }
-import ../helpers { chosen_slice, drawing, look_up }
+import ../helpers { chosen_slice, drawing, look_up, open_at }
 import ../rules/caption { caption_of }
 
 test "each of a caption's numbers is where its own part shows, and clear of the others" {
@@ -97,8 +97,7 @@ test "the control room's number is on the strip that the canteen leaves showing"
 }
 
 test "a fuse box's number isn't inside the numbered room in front of it" with test_tabs {
-  tab = open_tab("/?dam=6")
-  tab.resize(1366, 768)
+  tab = open_at(1366, 768, :mouse)
   look_up(tab, "Washroom 1")
   expect tab.texts(css(".mention .key, .mention b")).join(" ")
     == "1 Plumb line room 2 2 Water filter 3 Fuse box 4 4 Sewage works"
@@ -122,9 +121,7 @@ fn click_number(tab: BrowserTab, number: Int, across: F64, down: F64) {
 }
 
 fn open_at_canteen() -> BrowserTab {
-  tab = open_tab("/?dam=6")
-  tab.resize(1366, 768)
-  tab.set_frame_rate(5)
+  tab = open_at(1366, 768, :mouse)
   look_up(tab, "Canteen")
   tab
 }
