@@ -75,3 +75,7 @@ test "no run of clicks makes the page panic" {
   tab.set_frame_rate(2)
   tab.run_random_steps(40)
 }
+
+test "the tab's title names the dam" {
+  expect open_at(1366, 768, :mouse).title() == "Raven Rock Dam · Inside the Great Dam"
+}

@@ -1,6 +1,6 @@
 import test_tabs { BrowserTab, css, open_tab }
 import ./build/dam { Dam }
-import ./helpers { build, look_up, notice, work }
+import ./helpers { build, look_up, notice, open_at, work }
 import ./rules/caption { name_of }
 
 with test_tabs
@@ -75,6 +75,14 @@ test "the marks lead from a dry canteen, by the filter, to the fuse box that's o
 
   expect tab.texts(css("h2, .trouble, .lever")) == ["Fuse box 5", "Switch on", "It's switched off."]
   expect marked(tab, ".fed-by").is_empty() and marked(tab, ".feeds").size == 4
+}
+
+test "a room that has lost both its power and its water says so, in that order" {
+  tab = open_at(1366, 768, :mouse)
+  work(tab, "Switch room", "Switch off")
+  expect troubles(tab, "Canteen") == ["It has no power.", "It has no water."]
+  expect marked(tab, ".caption") == ["Water filter", "Fuse box 2", "Sewage works"]
+  expect tab.texts(css(".mention:not(:has(.mark)) b")) == ["Elevator 1", "Control room"]
 }
 
 test "a stopped drain says so, and a room's other lines aren't marked with it" {

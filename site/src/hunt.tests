@@ -1,4 +1,5 @@
 import test_tabs { BrowserTab, css, open_tab, wait }
+import ./helpers { open_at }
 
 test "every stray can be found by peeling, and is found only in its own dam" with test_tabs {
   set_time_limit(120s)
@@ -28,6 +29,14 @@ fn open_at_the_duck() -> BrowserTab {
   tab = open_tab("/?dam=6")
   tab.click("4. Bends")
   tab
+}
+
+test "a click on a stray finds it, and doesn't pick its room" with test_tabs {
+  tab = open_at(1366, 768, :mouse)
+  tab.click("4. Bends")
+  tab.click(css(".front [data-stray=duck]"))
+  expect tab.texts(css(".hunt span")) == ["Cat", "Duck ✓", "Frog"]
+  expect tab.texts(css("h2")) == ["Raven Rock Dam"] and tab.count(css(".xray")) == 0
 }
 
 test "a stray that was found is still found after a reload" with test_tabs {

@@ -144,6 +144,32 @@ test "with no turbine running, only the people and the salmon set out" {
   expect not tab.is_visible(refusal) and follow(tab, refused).has("Turbine 1")
 }
 
+test "a refusal leaves another journey at its stop, and goes at the next one" {
+  set_time_limit(120s)
+  tab = open_at(1366, 768, :mouse)
+  for gate in ["Intake gate 1", "Intake gate 2"] { work(tab, gate, "Shut the gate") }
+  for button in ["People", "Next", "Next"] { tab.click(button) }
+  expect tab.texts(css(".steps span, h2")) == ["Stop 3 of 7", "Elevator 1"]
+  tab.click("Water")
+  expect tab.texts(css(".steps span, h2")) == ["Stop 3 of 7", "Elevator 1"]
+  expect tab.is_visible(refusal)
+  tab.click("Next")
+  expect tab.texts(css(".steps span, h2")) == ["Stop 4 of 7", "Gallery"]
+  expect not tab.is_visible(refusal)
+}
+
+test "a journey that's ended by shutting its gate leaves the camera where it is" {
+  set_time_limit(120s)
+  tab = open_at(1366, 768, :mouse)
+  for button in ["Water", "Next", "Next"] { tab.click(button) }
+  wait(5s)
+  place = tab.bounding_box(css(".cutaway"))
+  tab.click("Shut the gate")
+  wait(3s)
+  expect tab.count(css(".steps, .traveler")) == 0 and tab.texts(css("h2")) == ["Intake gate 1"]
+  expect tab.bounding_box(css(".cutaway")) == place and tab.is_enabled("Show all")
+}
+
 test "shutting the gate that the water has reached ends its journey, and keeps that caption" {
   set_time_limit(120s)
   tab = open_slowly()

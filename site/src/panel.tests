@@ -1,6 +1,6 @@
 import test_tabs { css, open_tab }
 import ./build/dam { Dam }
-import ./helpers { build, look_up }
+import ./helpers { build, chosen_slice, look_up, open_at }
 import ./rules/ladder { Salmon }
 
 with test_tabs
@@ -76,4 +76,23 @@ test "a new dam drops the old one's caption" {
   expect tab.is_visible("Nothing. Its route ends here.")
   build(tab, 2)
   expect tab.texts(css("h2")) == [Dam(2).name]
+}
+
+test "the index lists the parts and then the conduits, each in alphabetical order" {
+  entries = open_at(1366, 768, :mouse).texts(css("#index option"))
+  expect entries.size == 1 + 45 + 92 and entries[0] == "Look up a part…"
+  (parts, conduits) = (entries[1..46], entries[46..])
+  expect parts == parts.sorted() and conduits == conduits.sorted()
+  expect parts[0] == "Bunk room" and parts[44] == "Workshop 2"
+  expect conduits[0] == "Drain from Canteen to Sewage works"
+  expect conduits[91] == "Wire from Switch room to Fuse box 6"
+}
+
+test "the index's first line brings the welcome back, and leaves the slice as it was" {
+  tab = open_at(1366, 768, :mouse)
+  look_up(tab, "Canteen")
+  expect tab.count(css(".xray")) == 1 and chosen_slice(tab) == "2. Elevator"
+  look_up(tab, "Look up a part…")
+  expect tab.texts(css("h2")) == ["Raven Rock Dam"]
+  expect tab.count(css(".xray")) == 0 and chosen_slice(tab) == "2. Elevator"
 }

@@ -136,6 +136,19 @@ test "a click on a number picks its part, whatever is behind it" with test_tabs 
   expect tab.texts(css("h2")) == ["Water filter"]
 }
 
+test "a click on a number ends a journey, and stays zoomed in" with test_tabs {
+  set_time_limit(120s)
+  tab = open_at(1366, 768, :mouse)
+  for button in ["Water", "Next", "Next"] { tab.click(button) }
+  wait(5s)
+  width = tab.bounding_box(css(".cutaway")).width
+  click_number(tab, 1, 0.0, 0.0)
+  wait(3s)
+  expect tab.count(css(".steps, .traveler")) == 0 and tab.texts(css("h2")) == ["Lake"]
+  expect (tab.bounding_box(css(".cutaway")).width - width).abs() < 0.01
+  expect tab.is_enabled("Show all")
+}
+
 test "a drag that starts on a number pans the picture, and picks nothing" with test_tabs {
   set_time_limit(120s)
   tab = open_at_canteen()

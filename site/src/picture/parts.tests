@@ -1,6 +1,6 @@
 import test_tabs { css, open_tab }
 import ../build/dam { Dam }
-import ../helpers { drawing, look_up, work }
+import ../helpers { drawing, look_up, open_at, work }
 import ./props { drained }
 
 with test_tabs
@@ -23,6 +23,25 @@ test "just the rooms without power go dim, and their names and strays are drawn 
   expect tab.count(css(".front .gloom")) == 4
   tab.click(css(".front .gloom ~ [data-stray]"))
   expect tab.texts(css(".hunt span")) == ["Cat", "Duck ✓", "Frog"]
+}
+
+test "a gate is less dim than a hall, and a turbine, the pylon and the town aren't dim at all" {
+  set_time_limit(120s)
+  tab = open_at(1366, 768, :mouse)
+  for gate in ["Intake gate 1", "Intake gate 2"] { work(tab, gate, "Shut the gate") }
+  for button in ["Close", "6. Turbine"] { tab.click(button) }
+  for (name, classes) in [
+    ("Transformer 2", "gloom"),
+    ("Turbine hall 2", "gloom"),
+    ("Intake gate 2", "gloom thin"),
+  ] {
+    expect tab.attribute(css("{drawing(".front", name)} .gloom"), "class") == classes
+  }
+
+  for name in ["Turbine 2", "Pylon", "Town"] {
+    part = drawing(".front", name)
+    expect tab.count(css(part)) == 1 and tab.count(css("{part} .gloom")) == 0
+  }
 }
 
 test "rooms that have lost only their water keep their lights" {

@@ -1,6 +1,6 @@
 import test_tabs { BrowserTab, css, open_tab }
 import ../build/dam { last_seed }
-import ../helpers { look_up }
+import ../helpers { look_up, open_at }
 import ../rules/caption { caption_of, name_of }
 import ../rules/catalog { Medium, System }
 import ../rules/journey { stops_of }
@@ -59,6 +59,39 @@ test "a route stays lit while slices are peeled, and goes out at a tap on the ro
   expect tab.count(css(".xray")) == 1
   tab.click(css(".front .rock"))
   expect tab.count(css(".xray")) == 0
+}
+
+// The rooms and machines that are drawn within these elements.
+fn parts_in(tab: BrowserTab, plan: Plan, selector: Str) -> List<Int> {
+  plan
+    .parts_where(part => not part.kind.is_open_water())
+    .filter(id => tab.count(css("{selector} [data-part='{id}']")) > 0)
+}
+
+test "the parts that a caption doesn't name fade, but only on a route of more than 11" {
+  set_time_limit(120s)
+  plan = Dam(6).plan
+  faded = ":is(.crowded .lit-slice, .faint)"
+  tab = open_at(1366, 768, :mouse)
+  look_up(tab, "Town")
+  expect parts_in(tab, plan, ".xray").size == 10  // The lake makes 11.
+  expect parts_in(tab, plan, faded).is_empty()
+
+  look_up(tab, "Canteen")
+  named = tab.texts(css("h2, .mention b"))
+  unnamed = parts_in(tab, plan, ".xray").filter(id => not named.has(name_of(plan, id)))
+  expect not unnamed.is_empty() and parts_in(tab, plan, faded) == unnamed
+}
+
+test "the veil over the rest of the dam is thinner on a journey" {
+  tab = open_at(1366, 768, :mouse)
+  for name in ["Town", "Canteen"] {
+    look_up(tab, name)
+    expect tab.attribute(css(".veil"), "class") == "veil"
+  }
+
+  tab.click("Water")
+  expect tab.attribute(css(".veil"), "class") == "veil thin"
 }
 
 // The claims stop at the rules' answers. The tests below check that the page shows those answers.
