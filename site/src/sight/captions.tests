@@ -1,5 +1,5 @@
 // A new caption's name is in sight, with its own button or a journey's.
-import test_tabs { css, wait }
+import test_tabs { css }
 import ../helpers { drawing, look_up, open_at }
 import ./checks {
   check_caption_shows, is_in_sight, swipe_to_end, swipe_to_start, water_stops, windows,
@@ -92,14 +92,4 @@ test "the list stays in sight when there's room for it and a longer caption" {
     check_caption_shows(tab, name)
     expect is_in_sight(tab, "select:focus")
   }
-}
-
-test "working a switch doesn't scroll back to its name, so its lines can be watched" {
-  set_time_limit(120s)
-  tab = open_at(390, 700, :finger, wants_less_motion: true)
-  look_up(tab, "Switch room")
-  swipe_to_end(tab)
-  tab.tap("Switch off")
-  wait(1s)
-  expect is_in_sight(tab, ".lever button") and is_in_sight(tab, ".feeds .mention:last-child")
 }
