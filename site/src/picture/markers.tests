@@ -1,7 +1,8 @@
-import test_tabs { BoundingBox, BrowserTab, css, wait }
+import test_tabs { BoundingBox, BrowserTab, css, open_tab, wait }
 import ../build/dam { Dam }
 import ../helpers { chosen_slice, drawing, look_up, open_at }
 import ../rules/caption { caption_of }
+import ./projection { whole_picture }
 
 test "each of a caption's numbers is where its own part shows, and clear of the others" {
   check_markers(Dam(each(1, 2, 3, 6, 9135)))
@@ -103,6 +104,15 @@ test "a fuse box's number isn't inside the numbered room in front of it" with te
     == "1 Plumb line room 2 2 Water filter 3 Fuse box 4 4 Sewage works"
   expect is_middle_on(tab, 3, "Fuse box 4")
   expect not is_middle_on(tab, 3, "Plumb line room 2") and not is_middle_on(tab, 3, "Washroom 1")
+}
+
+test "two rooms whose corners meet in the picture each show their number" with test_tabs {
+  tab = open_tab("/?dam=1")
+  look_up(tab, "Water filter")
+  scale = whole_picture.width / tab.bounding_box(css(".cutaway")).width
+  places = tab.bounding_boxes(css(".marker circle")).map(box => Point(box.x * scale, box.y * scale))
+  expect places.size >= 2
+  for i, place in places { expect is_clear_of(place, places[..i]) }
 }
 
 // Points at a number, this many of its radii right of and below its middle.

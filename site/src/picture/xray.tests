@@ -175,8 +175,8 @@ test "the page lays its conduits just where the inspected dam has them" {
   }
 }
 
-// Whether the lit thing is on top at this point of the picture.
-fn shows_at(tab: BrowserTab, thing: Thing, point: Point) -> Bool {
+// Whether the lit thing is on top at this point, which is in the picture's own units.
+fn is_lit_on_top(tab: BrowserTab, thing: Thing, point: Point) -> Bool {
   tab.point_at(css(".cutaway"), point.x, point.y)
   selector = match thing {
     :part(id) => "[data-part='{id}']"
@@ -191,7 +191,7 @@ test "a washroom isn't hidden by the turbine hall that was peeled away from it" 
   washroom = plan.first_of(:washroom)
   tab = open_tab("/?dam=89")
   look_up(tab, "Washroom 1")
-  expect shows_at(tab, :part(washroom), spot_of(plan.parts[washroom], 0).in_picture())
+  expect is_lit_on_top(tab, :part(washroom), spot_of(plan.parts[washroom], 0).in_picture())
 }
 
 // Open water is left out, since it's the backdrop to all that meets it.
@@ -212,7 +212,7 @@ test "nothing is painted over the part that's picked" {
       points.extend([middle.plus(Point(-across, down)), middle.plus(Point(across, -down))])
     }
 
-    for point in points { expect shows_at(tab, :part(id), point) }
+    for point in points { expect is_lit_on_top(tab, :part(id), point) }
   }
 }
 
@@ -229,20 +229,9 @@ test "only a number is painted over a conduit that's picked, wherever it changes
       tab.fire_event(css(".front :nth-child(1 of [data-conduit='{id}'])"), "click")
       course = course_of(dam, id)
       for at in [1, course.size / 2, course.size - 2] {
-        expect shows_at(tab, :conduit(id), course[at].in_picture())
+        expect is_lit_on_top(tab, :conduit(id), course[at].in_picture())
           or tab.count(css(".marker:hover")) == 1
       }
-    }
-  }
-}
-
-test "two rooms whose corners meet in the picture each show their number" {
-  tab = open_tab("/?dam=1")
-  look_up(tab, "Water filter")
-  boxes = tab.bounding_boxes(css(".marker circle"))
-  for i, box in boxes {
-    for other in boxes[..i] {
-      expect (box.x - other.x).hypot(box.y - other.y) >= 0.9 * box.width
     }
   }
 }
