@@ -7,7 +7,6 @@
   --paper: #fbf5e6;
   --ink: #3a322b;
   --rule: #dccfb2;
-  --lever-height: 3.4rem; /* on a touch screen, where it's tallest */
 }
 
 /* The page */
@@ -49,33 +48,9 @@ h1 { margin: 0 auto 0 0; font-size: 1.9rem; font-weight: 700; }
   white-space: normal;
 }
 
-/* It floats over other controls, so it goes when the keyboard does. */
-.seed:not(:focus-within) .field-error { display: none; }
-
 .stage { grid-area: stage; position: relative; background: linear-gradient(#cde8f4, #eef5ee 55%, var(--paper)); }
 
 .frame { height: 100%; container-type: size; }
-
-/* This floats in the sky, since the stage is the one thing that never scrolls away. */
-.notice {
-  position: absolute;
-  inset: 0.3rem 0.3rem auto;
-  display: flex;
-  align-items: center;
-  gap: 0.6rem;
-  width: fit-content;
-  margin-inline: auto;
-  padding: 0.2rem 0.2rem 0.2rem 0.7rem;
-  border: 2px solid var(--primary);
-  border-radius: 0.7rem;
-  background: var(--paper);
-  font-weight: 700;
-  line-height: 1.15;
-}
-
-/* Where there's little room the button's words wrap too, so the notice keeps to two lines. */
-.notice [role="status"] { flex: 1 0 9.5em; }
-.notice button { flex: 0 1 auto; padding-block: 0; font-size: inherit; line-height: inherit; white-space: normal; }
 
 /* The row of slices */
 
@@ -156,11 +131,6 @@ h1 { margin: 0 auto 0 0; font-size: 1.9rem; font-weight: 700; }
 .lever { padding: 0.3rem 0; }
 .lever button { width: 100%; }
 
-/* Scrolling to the name or to Close brings the button below along, unless a journey needs the room. */
-.panel:not(:has(.steps)) header:has(+ .lever) {
-  &, button { scroll-margin-bottom: var(--lever-height); }
-}
-
 .trouble { margin: 0.3rem 0 0; font: 700 1.15rem/1.3 var(--font-heading); color: #9c2f1a; }
 
 .hints { display: grid; gap: 0.6rem; margin: 0; padding: 0; }
@@ -225,6 +195,61 @@ h1 { margin: 0 auto 0 0; font-size: 1.9rem; font-weight: 700; }
   .peeler [role="tab"] { padding: 0.15rem 0; }
 }
 
+@media (max-width: 56rem) and (orientation: portrait) {
+  .book { display: block; height: auto; min-height: 100dvh; }
+  .panel { border-top: 1px solid var(--rule); border-left: 0; }
+}
+
+/* What stays in sight. src/sight.stet does the scrolling, and relies on the scroll margins here. */
+
+:root { --lever-height: 3.4rem; } /* on a touch screen, where it's tallest */
+
+/* Scrolling to the name or to Close brings the button below along, unless a journey needs the room. */
+.panel:not(:has(.steps)) header:has(+ .lever) {
+  &, button { scroll-margin-bottom: var(--lever-height); }
+}
+
+/* Here the whole page scrolls, and the picture stays at its top. */
+@media (max-width: 56rem) and (orientation: portrait) {
+  .book { --stage-height: min(80vw, 50dvh); }
+  .stage { position: sticky; top: 0; z-index: 1; height: var(--stage-height); }
+
+  /* The browser counts what's behind the picture as in sight, unless it's told to leave room. */
+  .peeler *, .panel * { scroll-margin-top: var(--stage-height); }
+  .lever ~ *, .lever ~ * * { scroll-margin-top: calc(var(--stage-height) + var(--lever-height)); }
+
+  /* A gate's or a switch's button stays in sight under the picture, however far the page is scrolled. */
+  .panel, .caption { overflow-y: visible; }
+  .lever { position: sticky; top: var(--stage-height); background: var(--paper); }
+
+  /* On a journey the caption starts lower, where this would cover the stop's name. */
+  .panel:not(:has(.steps)) .lever { bottom: 0; }
+}
+
+/* A complaint about the dam's number floats over other controls, so it goes when the keyboard does. */
+.seed:not(:focus-within) .field-error { display: none; }
+
+/* The notice floats in the sky, since the stage is the one thing that never scrolls away. */
+.notice {
+  position: absolute;
+  inset: 0.3rem 0.3rem auto;
+  display: flex;
+  align-items: center;
+  gap: 0.6rem;
+  width: fit-content;
+  margin-inline: auto;
+  padding: 0.2rem 0.2rem 0.2rem 0.7rem;
+  border: 2px solid var(--primary);
+  border-radius: 0.7rem;
+  background: var(--paper);
+  font-weight: 700;
+  line-height: 1.15;
+}
+
+/* Where there's little room the button's words wrap too, so the notice keeps to two lines. */
+.notice [role="status"] { flex: 1 0 9.5em; }
+.notice button { flex: 0 1 auto; padding-block: 0; font-size: inherit; line-height: inherit; white-space: normal; }
+
 /* The sky is too small for the notice here, so the panel gives up its foot. */
 @media (orientation: landscape) and ((max-height: 32rem) or (max-width: 42rem)) {
   .book { --notice-height: 3.4rem; }
@@ -246,23 +271,6 @@ h1 { margin: 0 auto 0 0; font-size: 1.9rem; font-weight: 700; }
 
 @media (max-width: 22rem) {
   .notice { font-size: 0.875rem; }
-}
-
-@media (max-width: 56rem) and (orientation: portrait) {
-  .book { display: block; height: auto; min-height: 100dvh; --stage-height: min(80vw, 50dvh); }
-  .stage { position: sticky; top: 0; z-index: 1; height: var(--stage-height); }
-  .panel { border-top: 1px solid var(--rule); border-left: 0; }
-
-  /* The browser counts what's behind the picture as in sight, unless it's told to leave room. */
-  .peeler *, .panel * { scroll-margin-top: var(--stage-height); }
-  .lever ~ *, .lever ~ * * { scroll-margin-top: calc(var(--stage-height) + var(--lever-height)); }
-
-  /* A gate's or a switch's button stays in sight under the picture, however far the page is scrolled. */
-  .panel, .caption { overflow-y: visible; }
-  .lever { position: sticky; top: var(--stage-height); background: var(--paper); }
-
-  /* On a journey the caption starts lower, where this would cover the stop's name. */
-  .panel:not(:has(.steps)) .lever { bottom: 0; }
 }
 
 /* The picture */

@@ -2,6 +2,7 @@
 import ./reader
 import ./rules/supply { Control, control_of }
 import ./rules/trouble { count_losses }
+import ./sight
 import ./words { about_losses }
 
 table label_for(control: Control, is_closed: Bool) -> Str {
@@ -15,14 +16,10 @@ table label_for(control: Control, is_closed: Bool) -> Str {
 pub view Lever(part: Int) {
   control = control_of(reader.dam.plan.parts[part].kind) else return
 
-  // The notice may take the foot of the panel, just where the button was.
-  fn flip() {
-    reader.flip(part)
-    Window.scroll_into_view("lever")
-  }
-
-  <div id="lever" class="lever">
-    <button class="primary" on.click={flip()}>{label_for(control, reader.closed.has(part))}</button>
+  <div id={sight.lever_id} class="lever">
+    <button class="primary" on.click={reader.flip(part)}>
+      {label_for(control, reader.closed.has(part))}
+    </button>
   </div>
 }
 

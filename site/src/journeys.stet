@@ -2,6 +2,7 @@
 import icons { Icon }
 import ./reader { Journey }
 import ./rules/catalog { System }
+import ./sight
 
 pub view JourneyPicker() {
   var is_refused = false
@@ -39,7 +40,7 @@ pub view JourneyPicker() {
 }
 
 pub view JourneySteps(journey: Journey) {
-  <div id="steps" class="steps">
+  <div id={sight.steps_id} class="steps">
     <button disabled={journey.at == 0} on.click={reader.move_on(-1)}>
       <Icon name={icons.arrow_left}/>"Back"
     </button>

@@ -10,27 +10,15 @@ import ./rules/caption { Mention, caption_of, name_of }
 import ./rules/grid { cell_centimeters }
 import ./rules/plan { Thing }
 import ./salmon { SalmonChooser }
+import ./sight
 import ./words { about_trouble, explain, ladder_facts }
 
 pub view Panel() {
-  task start_each_caption_at_its_top {
-    restart on reader.picked, reader.picks
-
-    Window.scroll("caption", 0, 0)
-    if reader.picked is none { return }
-
-    // In a small window the panel or the page scrolls too. If these don't all fit, the last win.
-    await next_draw()
-    if not Window.find("#index:focus", "id").is_empty() { Window.scroll_into_view("index") }
-    Window.scroll_into_view("caption-name")
-    if reader.journey is not none { Window.scroll_into_view("steps") }
-  }
-
   <aside class="panel">
     <JourneyPicker/>
     if reader.journey is some(journey) { <JourneySteps journey={journey}/> }
     <div
-      id="caption"
+      id={sight.caption_id}
       class="caption"
       role="region"
       aria-label="Caption"
@@ -69,7 +57,7 @@ view Welcome() {
 view ThingCaption(thing: Thing) {
   caption = caption_of(reader.dam.plan, thing)
 
-  <header id="caption-name">
+  <header id={sight.name_id}>
     <h2>{caption.title}</h2>
     <button class="ghost icon" aria-label="Close" on.click={reader.put_down()}>
       <Icon name={icons.x}/>
@@ -118,7 +106,7 @@ view Index() {
   chosen = if reader.picked is some(picked) { @entries.find(picked) } else { none }
 
   <select
-    id="index"
+    id={sight.index_id}
     aria-label="Look up a part"
     value={chosen}
     on.change={if value is some(at) { reader.go_to(@entries[at]) } else { reader.put_down() }}

@@ -11,6 +11,7 @@ import ./rules/plan { Thing }
 import ./rules/route { ids_where, is_at, parts_along, route_of }
 import ./rules/supply { stopped_in }
 import ./rules/trouble { Flow, Trouble, flow_in, troubles_of }
+import ./sight
 
 // This dam opens if the address names none.
 const first_seed: Seed = 6
@@ -29,9 +30,6 @@ pub var front = 0
 pub var last_front = 0
 
 var focus = Focus.whole_dam
-
-// This goes up at each pick and each stop of a journey, even if that thing was already picked.
-pub var picks = 0
 
 // The gates that are shut and the switches that are off.
 pub var closed = List<Int>()
@@ -118,7 +116,7 @@ pub fn peel_to(slice: Int) {
 
 fn turn_to(next: Focus) {
   @focus = next
-  @picks += 1
+  sight.show_caption()
 }
 
 pub fn pick(thing: Thing) { turn_to(:thing(thing)) }
@@ -145,6 +143,7 @@ pub fn flip(part: Int) {
   set_closed(
     if @closed.has(part) { @closed.filter(other => other != part) } else { @closed + [part] }
   )
+  sight.show_lever()
 }
 
 pub fn start_everything() { set_closed([]) }
