@@ -1,6 +1,7 @@
 // Panning and zooming, by the reader's hand or by a glide.
 import extra/zoomable { Zoom, Zoomable }
-import ./picture/projection { Point, whole_picture }
+import ./picture/geometry { Point }
+import ./picture/projection { whole_picture }
 
 var zoom = Zoom.new()
 

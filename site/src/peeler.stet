@@ -3,7 +3,7 @@ import icons { Icon }
 import widgets/tabs
 import ./picture/conduits { color_of }
 import ./picture/course { runs_in }
-import ./picture/projection { line_through, top_left, units }
+import ./picture/projection { area_of, line_through }
 import ./picture/props { drained }
 import ./picture/slab { outline }
 import ./reader
@@ -62,12 +62,12 @@ view Thumbnail(z: Int) {
     />
     for id, part in plan.parts key id {
       if part.block.z != z or part.kind.is_open_water() or part.kind == :town { continue }
-      start = top_left(part.block)
+      area = area_of(part.block)
       <rect
-        x={start.x}
-        y={start.y}
-        width={units(part.block.width)}
-        height={units(part.block.height)}
+        x={area.x}
+        y={area.y}
+        width={area.width}
+        height={area.height}
         fill={if reader.lit_parts.has(id) { "#3a322b" } else { "#b5ac99" }}
       />
     }

@@ -5,8 +5,9 @@ import ../rules/catalog { Medium }
 import ../rules/trouble { Flow }
 import ./course { Run }
 import ./figures { Person }
+import ./geometry { Point }
 import ./pools { Flight }
-import ./projection { Point, line_through, move_to, setback, swept, units }
+import ./projection { line_through, move_to, setback, swept, units }
 import ./props { drained }
 
 data Pen { width: F64, color: Literal, flecks: Literal }

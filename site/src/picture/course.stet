@@ -3,7 +3,8 @@ import ../build/dam { Dam }
 import ../build/fishway { Pool, pool_depth, pool_width }
 import ../rules/grid { Block }
 import ../rules/plan { Part }
-import ./projection { Point, center, level_y, line_through, setback, top_left, units }
+import ./geometry { Point }
+import ./projection { area_of, center, level_y, line_through, setback, units }
 
 // A point within slice z.
 pub data Waypoint { point: Point, z: Int }
@@ -12,9 +13,8 @@ pub fn Waypoint.in_picture(self) -> Point { @point.plus(setback(F64(@z))) }
 
 // The middle of a part. Open water is in every slice, so it's taken to be in the one that shows.
 pub fn spot_of(part: Part, front: Int) -> Waypoint {
-  block = part.block
-  point = top_left(block).plus(Point(units(block.width) / 2.0, units(block.height) / 2.0))
-  Waypoint { point, z: if part.kind.is_open_water() { front } else { block.z } }
+  point = area_of(part.block).middle()
+  Waypoint { point, z: if part.kind.is_open_water() { front } else { part.block.z } }
 }
 
 // An unbroken piece of a conduit within one slice. Its holes are where it passes into another.
@@ -59,10 +59,7 @@ fn smoothed(steps: [Waypoint]) -> List<Waypoint> {
 }
 
 fn on_wall(near: Waypoint, block: Block) -> Waypoint {
-  start = top_left(block)
-  x = near.point.x.clamp(start.x, start.x + units(block.width))
-  y = near.point.y.clamp(start.y, start.y + units(block.height))
-  Waypoint { point: Point(x, y), z: near.z }
+  Waypoint { point: area_of(block).nearest_to(near.point), z: near.z }
 }
 
 pub fn runs_in(dam: Dam, id: Int, z: Int) -> List<Run> {

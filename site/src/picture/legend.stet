@@ -3,7 +3,7 @@ import ../build/dam { Dam }
 import ../rules/catalog { Medium }
 import ./conduits { ConduitRun }
 import ./course { Hole, Run }
-import ./projection { Point }
+import ./geometry { Point }
 
 const samples: List<Medium> = [:water_pipe, :drain, :cable, :wire, :fish_slide, :passage]
 

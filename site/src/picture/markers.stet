@@ -2,7 +2,8 @@
 import ../reader
 import ../rules/plan { Part, Plan, Thing }
 import ./course { spot_of }
-import ./projection { Area, Point, move_to, setback, top_left, units }
+import ./geometry { Area, Point }
+import ./projection { area_of, move_to, setback }
 
 const radius = 12.0
 const rim = 2.0
@@ -62,19 +63,26 @@ fn site_of(plan: Plan, id: Int, picked: Thing, parts: [Int], front: Int) -> Site
 
     // Open water is painted under all that meets it.
     if other.kind.is_open_water() { continue }
-    neighbors.push(area_of(other, front))
+    neighbors.push(area_in_picture(other, front))
     if is_picked or part.kind.is_open_water() or other.block.z < part.block.z {
-      covers.push(area_of(other, front))
+      covers.push(area_in_picture(other, front))
     }
   }
 
-  Site { id, area: area_of(part, front), usual: usual_places(part, front), neighbors, covers }
+  Site {
+    id,
+    area: area_in_picture(part, front),
+    usual: usual_places(part, front),
+    neighbors,
+    covers,
+  }
 }
 
-// All of the part is searched only if none of the usual places will do.
+// All of the part is searched only if none of the usual places will do. Parts' edges are an even
+// number of units apart, so whole units miss no gap between two of them.
 fn Site.best_place(self, barred: [Area], taken: [Point]) -> Point? {
   if @best_of(@usual, barred, taken) is some(place) { return place }
-  @best_of(every_point_in(@area), barred, taken)
+  @best_of(@area.whole_points(), barred, taken)
 }
 
 fn Site.best_of(self, choices: [Point], barred: [Area], taken: [Point]) -> Point? {
@@ -85,7 +93,7 @@ fn Site.best_of(self, choices: [Point], barred: [Area], taken: [Point]) -> Point
 
 // How far a number here would reach over the neighbors, where it could seem to be theirs.
 fn Site.crowding(self, point: Point) -> F64 {
-  @neighbors.sum(neighbor => max(0.0, radius - gap(point, neighbor)))
+  @neighbors.sum(neighbor => max(0.0, radius - neighbor.gap_to(point)))
 }
 
 // The best comes first.
@@ -95,43 +103,17 @@ fn usual_places(part: Part, front: Int) -> List<Point> {
     return [0.0, 30.0, -30.0, 60.0, -60.0].map(across => middle.plus(Point(across, 0.0)))
   }
 
-  area = area_of(part, front)
-  shares.flat_map(
-    across => shares.map(down => Point(area.x + across * area.width, area.y + down * area.height))
-  )
+  area = area_in_picture(part, front)
+  shares.flat_map(across => shares.map(down => area.point_at(across, down)))
 }
 
 // Open water's top row is left out, since it's only partly full.
-fn area_of(part: Part, front: Int) -> Area {
+fn area_in_picture(part: Part, front: Int) -> Area {
   var block = part.block
   if part.kind.is_open_water() { block.height -= 1 }
-  origin = top_left(block).plus(setback(F64(spot_of(part, front).z)))
-  Area { x: origin.x, y: origin.y, width: units(block.width), height: units(block.height) }
+  area_of(block).plus(setback(F64(spot_of(part, front).z)))
 }
 
-// Parts' edges are an even number of units apart, so whole units miss no gap between two of them.
-fn every_point_in(area: Area) -> List<Point> {
-  var points = List<Point>(), x = area.x
-  while x <= area.x + area.width {
-    var y = area.y
-    while y <= area.y + area.height {
-      points.push(Point(x, y))
-      y += 1.0
-    }
+fn is_outside(point: Point, areas: [Area]) -> Bool { areas.all(area => area.gap_to(point) > 0.0) }
 
-    x += 1.0
-  }
-
-  points
-}
-
-// This is 0 if the point is in the area or on its edge.
-fn gap(point: Point, area: Area) -> F64 {
-  across = max(area.x - point.x, point.x - (area.x + area.width))
-  down = max(area.y - point.y, point.y - (area.y + area.height))
-  max(0.0, max(across, down))
-}
-
-fn is_outside(point: Point, areas: [Area]) -> Bool { areas.all(area => gap(point, area) > 0.0) }
-
-fn touch(a: Point, b: Point) -> Bool { (a.x - b.x).hypot(a.y - b.y) <= 2.0 * radius + rim }
+fn touch(a: Point, b: Point) -> Bool { a.distance_to(b) <= 2.0 * radius + rim }

@@ -1,6 +1,7 @@
 // The far side of the valley, which stands behind the last slice.
 import random
-import ./projection { Point, move_to, setback }
+import ./geometry { Point }
+import ./projection { move_to, setback }
 
 pub view Scenery(seed: Int, depth: Int) {
   <g transform={move_to(setback(F64(depth)))}>

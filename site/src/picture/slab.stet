@@ -1,6 +1,7 @@
 // One slice of the valley, with nothing in it yet: rock, concrete and water.
 import ../build/shape { Shape, deck, face, valley_width }
-import ./projection { Point, corner, level_y, line_through, setback, swept, units }
+import ./geometry { Point }
+import ./projection { corner, level_y, line_through, setback, swept, units }
 
 const rock_rows = 3
 

@@ -2,7 +2,7 @@
 import ../build/dam { Dam }
 import ../rules/plan { Thing }
 import ./course { Waypoint, course_of, spot_of }
-import ./projection { Point }
+import ./geometry { Point }
 
 // `point` is in the picture, and z is the slice that has to show for the traveler to be seen.
 pub data Position { point: Point, z: Int, heads_left: Bool = false, has_arrived: Bool = false }
@@ -66,7 +66,7 @@ pub fn position_along(trip: [Waypoint], distance: F64) -> Position {
   var left = distance, heads_left = false
   for i in 1..trip.size {
     (from, to) = (trip[i - 1].in_picture(), trip[i].in_picture())
-    length = (to.x - from.x).hypot(to.y - from.y)
+    length = from.distance_to(to)
     if to.x != from.x { heads_left = to.x < from.x }
     if left < length {
       return Position { point: from.toward(to, left / length), z: trip[i].z, heads_left }

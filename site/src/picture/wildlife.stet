@@ -2,7 +2,8 @@
 import random
 import ../build/dam { Dam }
 import ./figures { Fish, Person }
-import ./projection { Area, Point, level_y, units }
+import ./geometry { Area, Point }
+import ./projection { level_y, units }
 import ./props { red, steel, wood, yellow }
 
 pub view LakeLife(dam: Dam, z: Int) {

@@ -7,7 +7,7 @@ import ../rules/journey { stops_of }
 import ../rules/plan { Plan }
 import ../rules/route { route_of }
 import ./course { spot_of }
-import ./projection { Point }
+import ./geometry { Point }
 
 with test_tabs
 
