@@ -14,7 +14,9 @@ pub view Entrance() {
   <Person x={49.0} y={60.0} size={0.8} coat="#4c86c6" is_turned/>
 }
 
-pub view Transformer(is_dark: Bool) {
+pub const transformer_outline = "M2 24 16 16H78V52L64 60H2Z"
+
+pub view Transformer() {
   <path d="M64 60 78 52V16L64 24Z" fill="#66808a"/>
   <path d="M2 24 16 16H78L64 24Z" fill="#a9c0c7"/>
   <rect x="2" y="24" width="62" height="36" fill="#87a3ad"/>
@@ -24,7 +26,10 @@ pub view Transformer(is_dark: Bool) {
     stroke-width="1.5"
   />
   <DangerSign x={33} y={41}/>
-  if is_dark { <path class="gloom" d="M2 24 16 16H78V52L64 60H2Z"/> }
+}
+
+// These stand on top of the transformer, and reach outside its outline.
+pub view Insulators() {
   for x in [22, 40, 58] {
     <path d="M{x} 20V2" stroke-width="2"/>
     <path d="M{x - 4} 7h8m-8 4h8m-8 4h8" stroke="#a8552f" stroke-width="2.5"/>
