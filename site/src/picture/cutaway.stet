@@ -4,13 +4,14 @@ import ../reader
 import ../rules/grid { Cell }
 import ./conduits { ConduitRun }
 import ./course { runs_in }
+import ./open_water { OpenWater }
 import ./parts { PartPicture }
 import ./projection { move_to, setback, whole_picture }
 import ./scenery { Scenery }
-import ./slab { Backdrop, Bedrock, Concrete, Lake, Paints, River }
+import ./slab { Backdrop, Bedrock, Concrete, Paints }
 import ./tappable { Tappable }
 import ./traveler { Traveler }
-import ./wildlife { Fossils, LakeLife, RiverLife }
+import ./wildlife { Fossils }
 import ./xray { XRay }
 
 pub view Cutaway() {
@@ -46,15 +47,9 @@ view Slice(dam: Dam, z: Int) {
 
   <g class="slice" class.front={z == reader.front} class.peeled={z < reader.front}>
     <g transform={move_to(setback(F64(z)))}>
-      <Tappable thing={:part(dam.plan.first_of(:lake))}>
-        <Lake shape={dam.shape}/>
-        if is_open { <LakeLife dam={dam} z={z}/> }
-      </Tappable>
+      <OpenWater dam={dam} id={dam.plan.first_of(:lake)} z={z} has_wildlife={is_open}/>
       <Concrete shape={dam.shape}/>
-      <Tappable thing={:part(dam.plan.first_of(:river))}>
-        <River shape={dam.shape}/>
-        if is_open { <RiverLife dam={dam} z={z}/> }
-      </Tappable>
+      <OpenWater dam={dam} id={dam.plan.first_of(:river)} z={z} has_wildlife={is_open}/>
       <Bedrock/>
       if is_open { <Fossils dam={dam} z={z}/> }
       <Contents dam={dam} z={z} is_open={is_open}/>

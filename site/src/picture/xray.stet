@@ -6,11 +6,11 @@ import ../rules/route { is_at }
 import ./conduits { ConduitRun, glow_of }
 import ./course { course_of, runs_in }
 import ./markers { Markers }
+import ./open_water { OpenWater }
 import ./parts { PartPicture }
 import ./projection { line_through, move_to, setback }
-import ./slab { Backdrop, Lake, River }
+import ./slab { Backdrop }
 import ./tappable { Tappable }
-import ./wildlife { LakeLife, RiverLife }
 
 // On a route with more parts than this, those that the caption doesn't name are faint.
 const crowd = 11
@@ -26,7 +26,7 @@ pub view XRay(dam: Dam, picked: Thing) {
   <Backdrop class="veil" class.thin={reader.journey is not none}/>
   <g class="xray">
     for id in reader.lit_parts {
-      if dam.plan.parts[id].kind.is_open_water() { <OpenWater dam={dam} id={id}/> }
+      if dam.plan.parts[id].kind.is_open_water() { <LitWater dam={dam} id={id}/> }
     }
     <g class="far" class.crowded={reader.lit_parts.size > crowd}>
       <Lit dam={dam} conduits={far} parts={far_parts}/>
@@ -63,22 +63,14 @@ view Lit(dam: Dam, conduits: [Int], parts: [Int]) {
 }
 
 // Open water is lit in the front slice, and faintly in any other where the route meets it.
-view OpenWater(dam: Dam, id: Int) {
+view LitWater(dam: Dam, id: Int) {
   for z in reverse 0..dam.shape.slices.size {
     if z != reader.front
         and not reader.lit_conduits.any(lit => meets(dam.plan.conduits[lit], id, z)) {
       continue
     }
     <g class.faint={z != reader.front} transform={move_to(setback(F64(z)))}>
-      <Tappable thing={:part(id)}>
-        if dam.plan.parts[id].kind == :lake {
-          <Lake shape={dam.shape}/>
-          if z == reader.front { <LakeLife dam={dam} z={z}/> }
-        } else {
-          <River shape={dam.shape}/>
-          if z == reader.front { <RiverLife dam={dam} z={z}/> }
-        }
-      </Tappable>
+      <OpenWater dam={dam} id={id} z={z} has_wildlife={z == reader.front}/>
     </g>
   }
 }
