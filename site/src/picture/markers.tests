@@ -2,6 +2,8 @@ import test_tabs { BoundingBox, BrowserTab, css, open_tab, wait }
 import ../build/dam { Dam }
 import ../helpers { chosen_slice, drawing, look_up, open_at }
 import ../rules/caption { caption_of }
+import ../rules/plan { Part }
+import ./geometry { Area, Point }
 import ./projection { whole_picture }
 
 test "each of a caption's numbers is where its own part shows, and clear of the others" {
