@@ -3,6 +3,7 @@
 import ../rules/plan { Part, Plan, Thing }
 import ./course { spot_of }
 import ./geometry { Area, Point }
+import ./layers { layer_of, rank_of }
 import ./projection { area_of, setback }
 
 pub const radius = 12.0
@@ -36,17 +37,14 @@ pub fn places_for(plan: Plan, picked: Thing, parts: [Int], front: Int) -> List<P
 
 fn site_of(plan: Plan, id: Int, picked: Thing, parts: [Int], front: Int) -> Site {
   part = plan.parts[id]
+  rank = rank_of(plan, id, picked, parts)
   var neighbors = List<Area>(), covers = List<Area>()
   for other_id, other in plan.parts {
-    is_picked = picked == :part(other_id)
-    if other_id == id or not (is_picked or parts.has(other_id)) { continue }
+    if other_id == id or layer_of(plan, other_id, picked, parts) is not :near | :picked { continue }
 
-    // Open water is painted under all that meets it.
-    if other.kind.is_open_water() { continue }
-    neighbors.push(area_in_picture(other, front))
-    if is_picked or part.kind.is_open_water() or other.block.z < part.block.z {
-      covers.push(area_in_picture(other, front))
-    }
+    area = area_in_picture(other, front)
+    neighbors.push(area)
+    if rank_of(plan, other_id, picked, parts) > rank { covers.push(area) }
   }
 
   Site {

@@ -5,6 +5,7 @@ import ../rules/plan { Conduit, Thing }
 import ../rules/route { is_at }
 import ./conduits { ConduitRun, glow_of }
 import ./course { course_of, runs_in }
+import ./layers { Layer, layer_of }
 import ./markers { Markers }
 import ./open_water { OpenWater }
 import ./parts { PartPicture }
@@ -15,27 +16,42 @@ import ./tappable { Tappable }
 // On a route with more parts than this, those that the caption doesn't name are faint.
 const crowd = 11
 
+// The numbers' places depend on the order of painting, so change that in layers.stet.
 pub view XRay(dam: Dam, picked: Thing) {
-  near_parts = reader.mentioned + own_part(picked)
-  near = reader.lit_conduits.filter(id => is_at(dam.plan, id, picked))
-  far_parts = dam.plan
-    .parts_where(_ => true)
-    .filter(id => reader.lit_parts.has(id) and not near_parts.has(id))
-  far = reader.lit_conduits.filter(id => not near.has(id))
-
   <Backdrop class="veil" class.thin={reader.journey is not none}/>
   <g class="xray">
-    for id in reader.lit_parts {
-      if dam.plan.parts[id].kind.is_open_water() { <LitWater dam={dam} id={id}/> }
-    }
-    <g class="far" class.crowded={reader.lit_parts.size > crowd}>
-      <Lit dam={dam} conduits={far} parts={far_parts}/>
-    </g>
-    <Lit dam={dam} conduits={near.filter(id => picked != :conduit(id))} parts={reader.mentioned}/>
-    // What's picked comes last, so that nothing from a slice in front of it can hide it.
-    <Lit dam={dam} conduits={own_conduit(picked)} parts={own_part(picked)}/>
+    for layer in Layer.all { <LitLayer dam={dam} picked={picked} layer={layer}/> }
     <Markers plan={dam.plan} picked={picked} parts={reader.mentioned} front={reader.front}/>
   </g>
+}
+
+view LitLayer(dam: Dam, picked: Thing, layer: Layer) {
+  plan = dam.plan
+
+  match layer {
+    :open_water => {
+      for id in reader.lit_parts {
+        if layer_of(plan, id, picked, reader.mentioned) == layer { <LitWater dam={dam} id={id}/> }
+      }
+    }
+    :far => {
+      conduits = reader.lit_conduits.filter(id => not is_at(plan, id, picked))
+      parts = plan
+        .parts_where(_ => true)
+        .filter(
+          id => reader.lit_parts.has(id) and layer_of(plan, id, picked, reader.mentioned) == layer
+        )
+      <g class="far" class.crowded={reader.lit_parts.size > crowd}>
+        <Lit dam={dam} conduits={conduits} parts={parts}/>
+      </g>
+    }
+    :near => {
+      conduits =
+        reader.lit_conduits.filter(id => is_at(plan, id, picked) and picked != :conduit(id))
+      <Lit dam={dam} conduits={conduits} parts={reader.mentioned}/>
+    }
+    :picked => <Lit dam={dam} conduits={own_conduit(picked)} parts={own_part(picked)}/>
+  }
 }
 
 fn own_part(thing: Thing) -> List<Int> {
@@ -46,6 +62,7 @@ fn own_conduit(thing: Thing) -> List<Int> {
   if thing is :conduit(id) { [id] } else { [] }
 }
 
+// The slices go from back to front, as `rank_of` in layers.stet expects.
 view Lit(dam: Dam, conduits: [Int], parts: [Int]) {
   for id in conduits { <Glow dam={dam} id={id}/> }
   for z in reverse 0..dam.shape.slices.size {
