@@ -114,7 +114,7 @@ what is written twice, in `rules/catalog.stet` and `rules/catalog_claims.stet`. 
 to agree, so a change has to be made in both.
 
 **No water climbs unless the lake or the pump room pushes it.** The plan checks this too, by the
-rule in `rules/flow.stet`, and it's proved that in every plan:
+rule in `rules/gravity.stet`, and it's proved that in every plan:
 
 - A drain leaves its room through the floor or the lowest row of a wall, and then never rises. Front
   and back walls count as walls, though the builder doesn't use them.

@@ -1,6 +1,8 @@
 #!/bin/sh
 # Builds and inspects every dam, or those from seed FIRST to seed LAST. It stops at the first batch
-# that has a failure, and stet names the seed. Run it after any change to site/src/build.
+# that has a failure, and stet names the seed. Run it after a change to the builder (site/src/build),
+# the rules (site/src/rules) or where the numbers go (marker_places.stet and layers.stet, in
+# site/src/picture).
 #
 #     slow/every_seed.sh [FIRST [LAST]]
 #

@@ -70,7 +70,7 @@ test "each part is drawn at its own cells" {
 test "the thumbnails show a lit route in just the slices that it's in" {
   tab = open_tab("/?dam=1")
   tab.click("5. Ladder")
-  entrance = Dam(1).plan.conduits.find_where(conduit => conduit.medium == :fishway)
+  entrance = Dam(1).plan.conduits.find_where(conduit => conduit.medium == :fish_entrance)
   tab.click(css(".front [data-conduit='{entrance else -1}']"))
 
   // That's the fish entrance and two flights, with one bend behind them.

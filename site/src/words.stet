@@ -79,18 +79,18 @@ table about_part(kind: Kind) -> Str {
 }
 
 table about_conduit(medium: Medium) -> Str {
-  :inlet      => "This is where water leaves the lake and goes into the dam."
-  :penstock   => "Water plunges down this steel pipe, which is tall enough to stand up in."
-  :tailrace   => "Its work done, the water slips out by this tunnel. Not a drop is used up."
-  :spillway   => "Spare water roars down the outside of the dam, and leaps off the end."
-  :water_pipe => "Fresh water runs through the concrete to where it's needed."
-  :drain      => "Water that nobody wants gurgles away along this pipe."
-  :shaft      => "This steel rod is as thick as a tree trunk. It carries the spin upstairs."
-  :cable      => "A great deal of electricity needs copper that's thicker than your arm."
-  :power_line => "Electricity crosses the valley in less time than it takes to blink."
-  :wire       => "It carries power for the dam's own lights and motors."
-  :passage    => "People walk and climb along these cool, echoing tunnels."
-  :fishway    => "Salmon look for rushing water, so a strong current tempts them in here."
-  :ladder     => "No fish could jump a whole dam, so salmon take it one pool at a time."
-  :fish_slide => "Young salmon ride this water slide on their way to the sea."
+  :inlet         => "This is where water leaves the lake and goes into the dam."
+  :penstock      => "Water plunges down this steel pipe, which is tall enough to stand up in."
+  :tailrace      => "Its work done, the water slips out by this tunnel. Not a drop is used up."
+  :spillway      => "Spare water roars down the outside of the dam, and leaps off the end."
+  :water_pipe    => "Fresh water runs through the concrete to where it's needed."
+  :drain         => "Water that nobody wants gurgles away along this pipe."
+  :shaft         => "This steel rod is as thick as a tree trunk. It carries the spin upstairs."
+  :cable         => "A great deal of electricity needs copper that's thicker than your arm."
+  :power_line    => "Electricity crosses the valley in less time than it takes to blink."
+  :wire          => "It carries power for the dam's own lights and motors."
+  :passage       => "People walk and climb along these cool, echoing tunnels."
+  :fish_entrance => "Salmon look for rushing water, so a strong current tempts them in here."
+  :ladder        => "No fish could jump a whole dam, so salmon take it one pool at a time."
+  :fish_slide    => "Young salmon ride this water slide on their way to the sea."
 }

@@ -19,6 +19,7 @@ const longest_bend = 7
 
 pub data Pool { x: Int, z: Int, level: Int, heads_upstream: Bool }
 
+// The fish ladder as it's built: the levels of its water, and the pool that holds each.
 pub type Fishway { pub readonly ladder: Ladder, pub readonly pools: List<Pool> }
   // There's a pool at each of the ladder's levels between the river's and the lake's.
   claim @pools.size == @ladder.pool_count() and climbs_in_order(@pools, @ladder)
@@ -99,7 +100,7 @@ pub fn add_fishway(edit works: Works, edit rng: Rng, leap: Leap) -> Fishway {
   room = Block { x: mouth.x - 6, y: mouth.y - 1, z, width: 5, height: 3 }
   window = works.place(:counting_window, room)
   works.lay(Conduit {
-    medium: :fishway,
+    medium: :fish_entrance,
     from: river,
     to: window,
     path: [mouth, mouth.moved(x: -1)],

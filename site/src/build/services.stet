@@ -1,6 +1,6 @@
 // Joins the parts up. Galleries go first, since they can only meet a room at its doors.
 import ../rules/catalog { Kind, Medium }
-import ../rules/flow { can_enter, can_leave, ceiling_for, may_climb }
+import ../rules/gravity { can_enter, can_leave, ceiling_for, may_climb }
 import ../rules/grid { Block, Cell }
 import ../rules/plan { Conduit, Part }
 import ./shape { deck, floors, valley_width }

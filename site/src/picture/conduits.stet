@@ -13,14 +13,14 @@ import ./props { drained }
 data Pen { width: F64, color: Literal, flecks: Literal }
 
 table pen_for(medium: Medium) -> Pen {
-  :penstock                       => Pen { width: 26.0, color: "#3f9bd3", flecks: "#c8ecfb" }
-  :inlet or :tailrace or :fishway => Pen { width: 17.0, color: "#56b0df", flecks: "#e2f6fe" }
-  :water_pipe                     => Pen { width: 5.0, color: "#35a7e6", flecks: "#e2f6fe" }
-  :drain                          => Pen { width: 5.0, color: "#7f8f4f", flecks: "#cdd8a0" }
-  :fish_slide                     => Pen { width: 9.0, color: "#f4a6b4", flecks: "white" }
-  :shaft                          => Pen { width: 10.0, color: "#9aa5b1", flecks: "#e8edf2" }
-  :cable                          => Pen { width: 6.0, color: "#d9622b", flecks: "#ffe066" }
-  else                            => Pen { width: 2.2, color: "#f2b01e", flecks: "#fff6cf" }
+  :penstock                             => Pen { width: 26.0, color: "#3f9bd3", flecks: "#c8ecfb" }
+  :inlet or :tailrace or :fish_entrance => Pen { width: 17.0, color: "#56b0df", flecks: "#e2f6fe" }
+  :water_pipe                           => Pen { width: 5.0, color: "#35a7e6", flecks: "#e2f6fe" }
+  :drain                                => Pen { width: 5.0, color: "#7f8f4f", flecks: "#cdd8a0" }
+  :fish_slide                           => Pen { width: 9.0, color: "#f4a6b4", flecks: "white" }
+  :shaft                                => Pen { width: 10.0, color: "#9aa5b1", flecks: "#e8edf2" }
+  :cable                                => Pen { width: 6.0, color: "#d9622b", flecks: "#ffe066" }
+  else                                  => Pen { width: 2.2, color: "#f2b01e", flecks: "#fff6cf" }
 }
 
 // A lit conduit has its system's colors. A drain has its own, or it would pass for drinking water.

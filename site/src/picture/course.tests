@@ -100,7 +100,7 @@ pub fn check_water_drawn(dam: Dam) {
     if to == :pump_room { heights.pop() }
 
     // A salmon on its way up swims against the water.
-    if conduit.medium is :fishway | :ladder { heights.reverse() }
+    if conduit.medium is :fish_entrance | :ladder { heights.reverse() }
 
     expect heights.all(height => height <= F64(dam.shape.lake_level))
     if conduit.medium == :water_pipe { continue }

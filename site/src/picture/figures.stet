@@ -22,7 +22,7 @@ pub view Person(
   </g>
 }
 
-// A grown salmon takes its color from the dam's own kind of salmon.
+// A grown salmon has the color of the chosen kind, which Cutaway sets for the whole picture.
 pub view Fish(
   x: F64,
   y: F64,

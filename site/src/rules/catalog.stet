@@ -57,34 +57,34 @@ pub table Medium | title: Str      | system: System {
   power_line     | "Power line"    | :power
   wire           | "Wire"          | :power
   passage        | "Gallery"       | :people
-  fishway        | "Fish entrance" | :salmon
+  fish_entrance  | "Fish entrance" | :salmon
   ladder         | "Fish ladder"   | :salmon
   fish_slide     | "Fish slide"    | :salmon
 }
 
 // Whether `from` really gives what this medium carries, and `to` really takes it.
 pub table can_join(medium: Medium, from: Kind, to: Kind) -> Bool {
-  :inlet      | :lake                                | :intake or :spillway_gate            => true
-  :penstock   | :intake                              | :turbine                             => true
-  :tailrace   | :turbine                             | :river                               => true
-  :spillway   | :spillway_gate                       | :river                               => true
-  :water_pipe | :lake                                | :filter or :hatchery                 => true
-  :water_pipe | :filter                              | :canteen or :washroom or :laboratory => true
-  :drain      | :canteen or :washroom or :laboratory | :sewage_tank                         => true
-  :drain      | :sewage_tank or :seep_gallery        | :pump_room                           => true
-  :drain      | :pump_room                           | :river                               => true
-  :shaft      | :turbine                             | :turbine_hall                        => true
-  :cable      | :turbine_hall                        | :transformer                         => true
-  :cable      | :transformer                         | :pylon or :switch_room               => true
-  :power_line | :pylon                               | :town                                => true
-  :wire       | :switch_room or :fuse_box            | _                                    => to.needs_power
-  :passage    | :entrance                            | :elevator                            => true
-  :passage    | _                                    | _                                    => from.access == :through and to.access != :sealed
-  :fishway    | :river                               | :counting_window                     => true
-  :ladder     | :counting_window                     | :lake                                => true
-  :fish_slide | :lake                                | :fish_screen                         => true
-  :fish_slide | :fish_screen or :hatchery            | :river                               => true
-  _           | _                                    | _                                    => false
+  :inlet         | :lake                                | :intake or :spillway_gate            => true
+  :penstock      | :intake                              | :turbine                             => true
+  :tailrace      | :turbine                             | :river                               => true
+  :spillway      | :spillway_gate                       | :river                               => true
+  :water_pipe    | :lake                                | :filter or :hatchery                 => true
+  :water_pipe    | :filter                              | :canteen or :washroom or :laboratory => true
+  :drain         | :canteen or :washroom or :laboratory | :sewage_tank                         => true
+  :drain         | :sewage_tank or :seep_gallery        | :pump_room                           => true
+  :drain         | :pump_room                           | :river                               => true
+  :shaft         | :turbine                             | :turbine_hall                        => true
+  :cable         | :turbine_hall                        | :transformer                         => true
+  :cable         | :transformer                         | :pylon or :switch_room               => true
+  :power_line    | :pylon                               | :town                                => true
+  :wire          | :switch_room or :fuse_box            | _                                    => to.needs_power
+  :passage       | :entrance                            | :elevator                            => true
+  :passage       | _                                    | _                                    => from.access == :through and to.access != :sealed
+  :fish_entrance | :river                               | :counting_window                     => true
+  :ladder        | :counting_window                     | :lake                                => true
+  :fish_slide    | :lake                                | :fish_screen                         => true
+  :fish_slide    | :fish_screen or :hatchery            | :river                               => true
+  _              | _                                    | _                                    => false
 }
 
 // Where each system begins. Any other part can pass on only what it's been given.

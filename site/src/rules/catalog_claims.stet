@@ -11,7 +11,7 @@ spec fn may_send(from: Kind, medium: Medium, to: Kind) -> Bool {
     :lake => (medium, to) is (:inlet, :intake | :spillway_gate)
       | (:water_pipe, :filter | :hatchery)
       | (:fish_slide, :fish_screen)
-    :river => (medium, to) is (:fishway, :counting_window)
+    :river => (medium, to) is (:fish_entrance, :counting_window)
     :intake => (medium, to) is (:penstock, :turbine)
     :turbine => (medium, to) is (:tailrace, :river) | (:shaft, :turbine_hall)
     :spillway_gate => (medium, to) is (:spillway, :river)
@@ -58,7 +58,7 @@ spec fn carried_by(medium: Medium) -> System {
     :inlet | :penstock | :tailrace | :spillway | :water_pipe | :drain => :water
     :shaft | :cable | :power_line | :wire => :power
     :passage => :people
-    :fishway | :ladder | :fish_slide => :salmon
+    :fish_entrance | :ladder | :fish_slide => :salmon
   }
 }
 

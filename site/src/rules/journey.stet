@@ -95,7 +95,7 @@ spec fn starts_at_source(plan: Plan, legs: [Int], medium: Medium) -> Bool {
   source = plan.parts[plan.conduits[legs[0]].from].kind
   match medium {
     :passage => source == :entrance
-    :fishway | :ladder => source == :river
+    :fish_entrance | :ladder => source == :river
     else => true
   }
 }

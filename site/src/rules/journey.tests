@@ -58,7 +58,7 @@ test "a salmon goes down just one slide, even if there are two screens" {
     part_at(:river, 6, 2),
     part_at(:river, -2, 2),
   ])
-  join(edit plan, :fishway, 0, 1)
+  join(edit plan, :fish_entrance, 0, 1)
   join(edit plan, :ladder, 1, 2)
   join(edit plan, :fish_slide, 2, 3)
   join(edit plan, :fish_slide, 2, 4)

@@ -1,7 +1,7 @@
 // The plan of a dam: its parts, and the conduits between them. The builder only proposes. Nothing
 // gets into a Plan except through `place` and `lay`, which refuse whatever would break its rules.
 import ./catalog { Kind, Medium, can_join, is_origin }
-import ./flow { can_enter, can_leave, ceiling_for, may_climb, obeys_gravity }
+import ./gravity { can_enter, can_leave, ceiling_for, may_climb, obeys_gravity }
 import ./grid { Block, Cell }
 
 pub data Part { kind: Kind, block: Block }
@@ -139,7 +139,7 @@ pub fn Plan.lay(edit self, conduit: Conduit) {
   if not cells.all(cell => @is_free(cell)) { fail Refusal.taken }
   if has_repeat(cells) { fail Refusal.doubled }
   if not conduit.is_snug() { fail Refusal.adrift }
-  if not @can_flow(conduit) { fail Refusal.uphill }
+  if not @gravity_allows(conduit) { fail Refusal.uphill }
 
   for cell in cells { @conduit_cells.add(cell) }
   prove every cell: Cell {
@@ -182,7 +182,7 @@ pub fn Plan.can_supply(self, part: Int, medium: Medium) -> Bool {
     or @conduits.any(conduit => conduit.to == part and conduit.medium.becomes(medium))
 }
 
-fn Plan.can_flow(self, conduit: Conduit) -> Bool {
+fn Plan.gravity_allows(self, conduit: Conduit) -> Bool {
   proved require has_real_ends(conduit, @parts) and not conduit.path.is_empty()
   claim result == obeys_gravity(conduit, @parts)
 

@@ -50,6 +50,6 @@ pub fn power_station() -> Plan {
   join(edit plan, :passage, 7, 6)
   join(edit plan, :passage, 6, 4)
   join(edit plan, :inlet, 0, 8)
-  join(edit plan, :fishway, 3, 9)
+  join(edit plan, :fish_entrance, 3, 9)
   plan
 }

@@ -80,9 +80,10 @@ test "a ring of fuse boxes doesn't keep itself alive" {
   expect stopped_in(plan, [5]) == [5, 6, 7, 8, 9]
 }
 
-// The ticket's rules, asked backward from each conduit. That ends, since no dam has a ring.
+// The rules under "What stops" in README.md, asked backward from each conduit. That ends, since no
+// dam has a ring.
 fn runs_by_model(plan: Plan, closed: [Int], conduit: Conduit) -> Bool {
-  if conduit.medium is :passage | :fishway | :ladder | :fish_slide { return true }
+  if conduit.medium is :passage | :fish_entrance | :ladder | :fish_slide { return true }
 
   is_open = not closed.has(conduit.from)
   arriving = plan.conduits.filter(other => other.to == conduit.from)

@@ -7,7 +7,7 @@ pub spec fn is_supplied(plan: Plan, closed: [Int], stopped: [Int], id: Int) -> B
   opaque
 
   conduit = plan.conduits[id]
-  if conduit.medium is :passage | :fishway | :ladder | :fish_slide { return true }
+  if conduit.medium is :passage | :fish_entrance | :ladder | :fish_slide { return true }
 
   gets_water = gets(plan, stopped, conduit.from, :water)
   gets_power = gets(plan, stopped, conduit.from, :power)
