@@ -62,8 +62,7 @@ pub fn notice(tab: BrowserTab) -> List<Text> { tab.texts(css(".notice [role=stat
 // Finding parts by name
 
 pub fn part_named(plan: Plan, name: Str) -> Int {
-  plan.parts_where(_ => true).first_where(id => name_of(plan, id) == name)
-    else panic("there's no {name}")
+  plan.part_ids().first_where(id => name_of(plan, id) == name) else panic("there's no {name}")
 }
 
 pub fn parts_named(plan: Plan, names: [Str]) -> List<Int> {

@@ -8,7 +8,7 @@ import ./rules/catalog { System }
 import ./rules/journey { journey_of }
 import ./rules/ladder { Salmon }
 import ./rules/plan { Thing }
-import ./rules/route { ids_where, is_at, parts_along, route_of }
+import ./rules/route { is_at, parts_along, route_of }
 import ./rules/supply { stopped_in }
 import ./rules/trouble { Flow, Trouble, flow_in, troubles_of }
 import ./sight
@@ -48,7 +48,7 @@ pub live lit_conduits: List<Int> = match @focus {
   :whole_dam => []
   :thing(thing) => route_of(@dam.plan, thing)
   :journey(Journey { stops, at, .. }) =>
-    ids_where(@dam.plan, id => stops.has(:conduit(id)) or is_at(@dam.plan, id, stops[at]))
+    @dam.plan.conduit_ids().filter(id => stops.has(:conduit(id)) or is_at(@dam.plan, id, stops[at]))
 }
 
 pub live lit_parts = parts_along(@dam.plan, @lit_conduits)

@@ -36,11 +36,9 @@ view LitLayer(dam: Dam, picked: Thing, layer: Layer) {
     }
     :far => {
       conduits = reader.lit_conduits.filter(id => not is_at(plan, id, picked))
-      parts = plan
-        .parts_where(_ => true)
-        .filter(
-          id => reader.lit_parts.has(id) and layer_of(plan, id, picked, reader.mentioned) == layer
-        )
+      parts = plan.part_ids().filter(
+        id => reader.lit_parts.has(id) and layer_of(plan, id, picked, reader.mentioned) == layer
+      )
       <g class="far" class.crowded={reader.lit_parts.size > crowd}>
         <Lit dam={dam} conduits={conduits} parts={parts}/>
       </g>

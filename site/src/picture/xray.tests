@@ -16,7 +16,7 @@ test "the town lights everything back to the lake, in slices that have been peel
   tab = open_tab("/?dam=1")
   look_up(tab, "Town")
 
-  ids = plan.parts_where(_ => true)
+  ids = plan.part_ids()
   lit = ids.filter(id => tab.count(css(".xray [data-part='{id}']")) > 0)
   expect lit.map(id => name_of(plan, id)) == [
     "Lake", "Intake gate 1", "Turbine 1", "Turbine hall 1", "Transformer 1",

@@ -1,7 +1,7 @@
 // One way through the dam for each system, as a list of stops.
 import ./catalog { Kind, Medium, System }
 import ./plan { Plan, Thing }
-import ./route { flows_into, ids_where }
+import ./route { flows_into }
 import ./supply { is_supplied, living_things_get_through, stopped_in }
 
 part proofs/journey
@@ -131,7 +131,8 @@ fn first_running_penstock(plan: Plan, closed: [Int]) -> Int? {
   }
 
   stopped = stopped_in(plan, closed)
-  running = ids_where(plan, id => plan.conduits[id].medium == :penstock and not stopped.has(id))
+  running =
+    plan.conduit_ids().filter(id => plan.conduits[id].medium == :penstock and not stopped.has(id))
   running.min_by(id => plan.conduits[id].to)
 }
 
@@ -188,10 +189,9 @@ fn shortest_way(plan: Plan, medium: Medium, destination: Kind) -> List<Int> {
   claim is_way(plan, medium.system, result) and starts_at_source(plan, result, medium)
   claim ends_with(plan, result[result.size - 1], medium, destination)
 
-  last_legs = ids_where(plan, id => {
-    conduit = plan.conduits[id]
-    conduit.medium == medium and plan.parts[conduit.to].kind == destination
-  })
+  last_legs = plan.conduits_where(
+    conduit => conduit.medium == medium and plan.parts[conduit.to].kind == destination
+  )
 
   last_legs.map(leg => way_to(plan, leg)).min_by(way => way.size)
     else panic("no {medium.name} reaches a {destination.name}")

@@ -198,8 +198,16 @@ fn Plan.gravity_allows(self, conduit: Conduit) -> Bool {
   can_leave(medium, from, path[0]) and can_enter(medium, @parts[conduit.to], path[path.size - 1])
 }
 
+// A part's or a conduit's id is its position in the plan. These four return ids, in that order.
+pub fn Plan.part_ids(self) -> List<Int> { List.filled_by(@parts.size, id => id) }
+pub fn Plan.conduit_ids(self) -> List<Int> { List.filled_by(@conduits.size, id => id) }
+
 pub fn Plan.parts_where(self, is_wanted: fn(Part) -> Bool) -> List<Int> {
-  List.filled_by(@parts.size, id => id).filter(id => is_wanted(@parts[id]))
+  @part_ids().filter(id => is_wanted(@parts[id]))
+}
+
+pub fn Plan.conduits_where(self, is_wanted: fn(Conduit) -> Bool) -> List<Int> {
+  @conduit_ids().filter(id => is_wanted(@conduits[id]))
 }
 
 pub fn Plan.things(self) -> List<Thing> {

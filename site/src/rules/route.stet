@@ -19,17 +19,18 @@ pub fn route_of(plan: Plan, thing: Thing) -> List<Int> {
 
   (arriving, leaving) = match thing {
     :part(part) => (
-      ids_where(plan, id => plan.conduits[id].to == part),
-      ids_where(plan, id => plan.conduits[id].from == part),
+      plan.conduits_where(conduit => conduit.to == part),
+      plan.conduits_where(conduit => conduit.from == part),
     )
-    :conduit(own) => (ids_where(plan, id => id == own), ids_where(plan, id => id == own))
+    :conduit(own) =>
+      (plan.conduit_ids().filter(id => id == own), plan.conduit_ids().filter(id => id == own))
   }
 
   upstream = trace_from(plan, arriving, :upstream)
   downstream = trace_from(plan, leaving, :downstream)
   proof trace_is_exact(plan, thing, :upstream, arriving, upstream)
   proof trace_is_exact(plan, thing, :downstream, leaving, downstream)
-  ids_where(plan, id => upstream.has(id) or downstream.has(id))
+  plan.conduit_ids().filter(id => upstream.has(id) or downstream.has(id))
 }
 
 // A count that has no upper limit.
@@ -160,8 +161,4 @@ pub fn flows_into(plan: Plan, first: Int, second: Int) -> Bool {
 
   conduit = plan.conduits[first]
   conduit.feeds(plan.conduits[second]) and not plan.parts[conduit.to].kind.is_open_water()
-}
-
-pub fn ids_where(plan: Plan, is_wanted: fn(Int) -> Bool) -> List<Int> {
-  List.filled_by(plan.conduits.size, id => id).filter(id => is_wanted(id))
 }

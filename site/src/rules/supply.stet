@@ -2,7 +2,6 @@
 // are shut or off, and `stopped` has conduits.
 import ./catalog { Kind, System, is_origin }
 import ./plan { Conduit, Plan }
-import ./route { ids_where }
 
 part supply_claims
 part proofs/supply
@@ -33,7 +32,7 @@ pub fn stopped_in(plan: Plan, closed: [Int]) -> List<Int> {
   claim never panics
   claim terminates
 
-  var stopped = ids_where(plan, _ => true)
+  var stopped = plan.conduit_ids()
   prove every id in 0..plan.conduits.size { stopped.has(id) }
   loop {
     decreases stopped.size

@@ -114,6 +114,6 @@ test "every setting of a dam's controls stops just what a plain model says" {
     }
 
     expect stopped_in(plan, closed)
-      == ids_where(plan, id => not runs_by_model(plan, closed, plan.conduits[id]))
+      == plan.conduits_where(conduit => not runs_by_model(plan, closed, conduit))
   }
 }

@@ -1,7 +1,6 @@
 // What's wrong with a thing, as its caption tells it and the picture shows it.
 import ./catalog { Medium }
 import ./plan { Plan, Thing }
-import ./route { ids_where }
 import ./supply { control_of, is_supplied, stopped_in }
 
 part trouble_claims
@@ -40,8 +39,7 @@ pub fn count_losses(plan: Plan, stopped: [Int]) -> Int {
   claim result == range_list(0, plan.parts.size)
     .count(part => is_unpowered(plan, stopped, part) or is_dry(plan, stopped, part))
 
-  plan
-    .parts_where(_ => true)
+  plan.part_ids()
     .count(part => has_lost_power(plan, stopped, part) or has_lost_water(plan, stopped, part))
 }
 
@@ -59,7 +57,6 @@ fn has_lost_water(plan: Plan, stopped: [Int], part: Int) -> Bool {
 
 // Whether some of these come into the part, and all of them have stopped.
 fn has_lost(plan: Plan, stopped: [Int], part: Int, is_wanted: fn(Medium) -> Bool) -> Bool {
-  arriving =
-    ids_where(plan, id => plan.conduits[id].to == part and is_wanted(plan.conduits[id].medium))
+  arriving = plan.conduits_where(conduit => conduit.to == part and is_wanted(conduit.medium))
   not arriving.is_empty() and arriving.all(id => stopped.has(id))
 }
